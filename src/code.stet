@@ -8,6 +8,10 @@ must not panic
 
 pub const word_bits = 10
 
+// A slot is the time that one word takes. A symbol's second copy is this many slots after its
+// first.
+pub const slots_apart = 7
+
 pub type Word = u16 where it < 1 << word_bits
 pub type Shift = letters | figures
 
@@ -66,6 +70,13 @@ pub fn Symbol.character(self, shift: Shift) -> u8? {
   match shift {
     :letters => @letter
     :figures => @figure
+  }
+}
+
+pub fn Shift.symbol(self) -> Symbol {
+  match self {
+    :letters => :letters
+    :figures => :figures
   }
 }
 

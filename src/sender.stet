@@ -1,0 +1,93 @@
+// Turns text into the words that go on the air.
+
+import ./code { Shift, Symbol, Word }
+
+// How many symbols go ahead of a bulletin, for the receiver to align on.
+const calling_size = 12
+
+// The receiver needs only one of these. The last three get no second copy.
+const sign_off = [Symbol.end; 6]
+
+pub data Unsendable { line_number: Int, character: Char }
+
+Unsendable is Shown {
+  fn text(self) -> Text {
+    "line {@line_number}: the code has no character '{@character}'"
+  }
+}
+
+// A character, as the symbol that prints it and the shift that it needs. Spaces and line ends are
+// the same in both shifts.
+data Key { symbol: Symbol, shift: Shift }
+
+const keys: Map<Char, Key> = index_by_character()
+
+fn index_by_character() -> Map<Char, Key> {
+  var index = Map<Char, Key>()
+  for symbol in Symbol.all {
+    if symbol.figure is some(figure) { index[Char(figure)] = Key { symbol, shift: :figures } }
+    if symbol.letter is some(letter) {
+      index[Char(letter)] = Key { symbol, shift: :letters }
+      index[Char(letter.lower_ascii())] = Key { symbol, shift: :letters }
+    }
+  }
+
+  index
+}
+
+// Returns the symbols of each bulletin in the text. Blank lines separate bulletins.
+pub fn compose(text: Str) -> List<List<Symbol>> {
+  var bulletins = List<List<Symbol>>(), typed = List<Key>()
+  for index, line in text.lines() {
+    if line.is_blank() {
+      if not typed.is_empty() { bulletins.push(frame(typed)) }
+      typed.clear()
+      continue
+    }
+
+    for character in line.chars {
+      typed.push(keys.get(character) else fail Unsendable { line_number: index + 1, character })
+    }
+
+    typed.push(Key { symbol: :new_line, shift: :letters })
+  }
+
+  if not typed.is_empty() { bulletins.push(frame(typed)) }
+  bulletins
+}
+
+// Adds the calling signal, the shifts and the sign-off. Each word's shift is sent ahead of the
+// space before it, even if it hasn't changed, so that one loss flags only the rest of its own word.
+fn frame(typed: [Key]) -> List<Symbol> {
+  var symbols = List.filled_by(calling_size, calling_symbol), shift: Shift? = none
+  symbols.push(:start)
+  for at, key in typed {
+    is_separator = key.symbol is :space | :new_line
+    needed = if is_separator { typed.get(at + 1)?.shift else Shift.letters } else { key.shift }
+    if is_separator or shift != needed { symbols.push(needed.symbol()) }
+    shift = needed
+    symbols.push(key.symbol)
+  }
+
+  symbols.extend(sign_off)
+  symbols
+}
+
+// The calling signal alternates the two shifts. One repeated symbol would agree with itself in both
+// slots, and the receiver couldn't tell which copy is which.
+fn calling_symbol(at: Int) -> Symbol {
+  if at % 2 == 0 { :letters } else { :figures }
+}
+
+// Sends each symbol twice. First copies take the even slots, and second copies the odd ones.
+pub fn stagger(symbols: [Symbol]) -> List<Word> {
+  claim result.size == 2 * symbols.size
+  claim every at in 0..symbols.size { result[2 * at] == symbols[at].word }
+  claim every at in 0..symbols.size - 3 { result[2 * at + code.slots_apart] == symbols[at].word }
+
+  List.filled_by(2 * symbols.size, slot => {
+    if slot % 2 == 0 { return symbols[slot / 2].word }
+    if slot < code.slots_apart { return calling_symbol(slot / 2 + 1).word }
+    symbols[(slot - code.slots_apart) / 2].word
+  })
+}

@@ -1,0 +1,26 @@
+// The symbols between the calling signal and the sign-off, by name.
+fn spelled(symbols: [Symbol]) -> Text {
+  symbols[calling_size..symbols.size - sign_off.size].map(symbol => symbol.name).join(" ")
+}
+
+test "a shift goes at each change, and ahead of each space" {
+  [bulletin] = compose("to 78N go") else panic("expected one bulletin")
+  expect spelled(bulletin)
+    == "start letters t o figures space g h letters n letters space g o letters new_line"
+}
+
+test "blank lines separate bulletins" {
+  expect compose("\nA\r\nB\n \n\n1").map(bulletin => spelled(bulletin))
+    == ["start letters a letters new_line b letters new_line", "start figures a letters new_line"]
+  expect compose(each("", "\n \n")).is_empty()
+}
+
+test "a character that the code lacks is refused, and so are the receiver's marks" {
+  character = each('°', '\t', '?', '_', '~', '[', ']')
+  expect compose("A\n\nB{character}") fails Unsendable { line_number: 3, .. }
+}
+
+test "the second copies follow three symbols behind" {
+  expected: [Symbol] = [:a, :figures, :b, :letters, :c, :figures, :d, :a, :e, :b]
+  expect stagger([:a, :b, :c, :d, :e]) == expected.map(symbol => symbol.word)
+}
