@@ -1,0 +1,104 @@
+// Holds the last twelve words' worth of bits, and merges the two copies of a symbol.
+//
+//   age in words   11 10   9     8 7 6 5 4 3   2      1 0
+//                          first copy          second copy
+//
+// The two words on each side of a copy show how good the signal was as it arrived.
+
+must not panic
+
+import ./code { Symbol, Word, decode, slots_apart, word_bits }
+
+const half_words = 6
+const half_bits = half_words * word_bits
+
+const second_age = 2
+const first_age = second_age + slots_apart
+
+// A lone copy can have five witnesses: its four neighbors, and the other copy.
+const witnesses_needed = 4
+
+type Half = u64 where it < 1 << half_bits
+type Age = Int where 0 <= it < 2 * half_words
+
+// What the two copies of one symbol add up to.
+pub type Reading =
+  | sure(Symbol)   // both copies agree, or the only valid one came through a good signal
+  | shaky(Symbol)  // the only valid copy came through a bad signal, so it may be static
+  | conflict       // both are valid, and they differ
+  | lost           // neither is valid
+
+// What a pair of words says about the alignment at which they were read.
+pub type Evidence = for_it | neutral | against
+
+// It starts full of zeros, which make no valid word.
+pub type DelayLine { newer: Half = 0, older: Half = 0 }
+
+pub fn DelayLine.new() -> DelayLine { DelayLine {} }
+
+pub fn DelayLine.push(edit self, bit: Bool) {
+  claim @bit(0) == bit
+  claim every age in 1..120 { @bit(age) == (old self).bit(age - 1) } by bits
+
+  mask = (u64(1) << half_bits) - 1
+  @older = ((@older << 1) | (@newer >> (half_bits - 1))) & mask
+  @newer = ((@newer << 1) | u64(Int(bit))) & mask
+}
+
+// The bit that was pushed this many bits ago.
+spec fn DelayLine.bit(self, age: Int) -> Bool {
+  if age < 0 or age >= 120 { return false }
+  (if age < 60 { @newer >> age } else { @older >> (age - 60) }) & 1 == 1
+}
+
+fn DelayLine.word(self, age: Age) -> Word {
+  half = if age < half_words { @newer } else { @older }
+  u16((half >> (age % half_words * word_bits)) % (1 << word_bits))
+}
+
+pub fn DelayLine.first_copy(self) -> Symbol? { decode(@word(first_age)) }
+pub fn DelayLine.second_copy(self) -> Symbol? { decode(@word(second_age)) }
+
+pub fn DelayLine.merge(self) -> Reading {
+  claim match (@first_copy(), @second_copy()) {
+    (some(one), some(other)) => if one == other {
+      result == :sure(one)
+    } else {
+      result is :conflict
+    }
+    (some(only), none) | (none, some(only)) => result == :sure(only) or result == :shaky(only)
+    (none, none) => result is :lost
+  }
+
+  // Static that passes for a lone copy isn't trusted, if the fade also spoiled the words between.
+  claim if @first_copy() != @second_copy() and every age in 3..9 { decode(@word(age)) is none } {
+    result is not :sure(_)
+  }
+
+  match (@first_copy(), @second_copy()) {
+    (some(first), some(second)) => if first == second { :sure(first) } else { :conflict }
+    (some(first), none) => if @is_witnessed(first_age) { :sure(first) } else { :shaky(first) }
+    (none, some(second)) => if @is_witnessed(second_age) { :sure(second) } else { :shaky(second) }
+    (none, none) => :lost
+  }
+}
+
+// One word of static in 32 is valid, so a lone copy isn't enough by itself. But a fade that reaches
+// both copies spoils the words between them too, and so leaves too few witnesses.
+fn DelayLine.is_witnessed(self, age: Age) -> Bool {
+  require age == first_age or age == second_age
+
+  is_near_miss = (@word(first_age) ^ @word(second_age)).count_ones() == 1
+  neighbors = [age - 2, age - 1, age + 1, age + 2]
+  valid = neighbors.count(neighbor => decode(@word(neighbor)) is not none)
+  valid + Int(is_near_miss) >= witnesses_needed
+}
+
+// Compares the pair of words that `merge` will get to in two slots' time.
+pub fn DelayLine.evidence(self) -> Evidence {
+  match (decode(@word(slots_apart)), decode(@word(0))) {
+    (some(first), some(second)) => if first == second { :for_it } else { :against }
+    (some(_), none) | (none, some(_)) => :neutral
+    (none, none) => :against
+  }
+}

@@ -1,0 +1,53 @@
+// Takes the words in the order that they arrive, so the copies are at 2 and 9.
+fn line_of(words: [Word]) -> DelayLine {
+  var line = DelayLine.new()
+  for word in words {
+    for place in reverse 0..10 { line.push((word >> place) & 1 == 1) }
+  }
+
+  line
+}
+
+// Merges two copies that arrive among valid words, apart from those at `spoiled`.
+fn merged(first: Word, second: Word, spoiled: [Int] = []) -> Reading {
+  var words = List.filled(12, Symbol.x.word)
+  words[2] = first
+  words[9] = second
+  for at in spoiled { words[at] = 0 }
+  line_of(words).merge()
+}
+
+const word_a = Symbol.a.word
+const word_b = Symbol.b.word
+
+test "the line holds the last twelve words" (words: [Word; 15]) {
+  line = line_of(words)
+  for age in 0..12 { expect line.word(age) == words[14 - age] }
+}
+
+test "copies agree, conflict or are lost, whatever is around them" {
+  spoiled = List.filled_by(each(0, 6), at => at + 3)
+  expect merged(word_a, word_a, spoiled) == :sure(:a)
+  expect merged(word_a, word_b, spoiled) == :conflict
+  expect merged(word_a ^ 1, word_a ^ 2, spoiled) == :lost
+}
+
+test "a lone copy is sure if its own neighbors are valid" {
+  expect merged(word_a, 0, [5, 6, 7, 8, 10, 11]) == :sure(:a)
+  expect merged(0, word_a, [0, 1, 3, 4, 5, 6]) == :sure(:a)
+  expect merged(word_a, 0, [each(0, 1, 3, 4)]) == :shaky(:a)
+  expect merged(0, word_a, [each(7, 8, 10, 11)]) == :shaky(:a)
+}
+
+test "a copy that's one bit off makes up for one bad neighbor, but not for two" {
+  expect merged(word_a, word_a ^ 1, [3]) == :sure(:a)
+  expect merged(word_a, word_a ^ 3, [3]) == :shaky(:a)
+  expect merged(word_a, word_a ^ 1, [3, 4]) == :shaky(:a)
+}
+
+test "the evidence for an alignment comes from the newest pair" {
+  expect line_of([word_a, 0, 0, 0, 0, 0, 0, word_a]).evidence() == :for_it
+  expect line_of([word_a, 0, 0, 0, 0, 0, 0, 0]).evidence() == :neutral
+  expect line_of([word_a, 0, 0, 0, 0, 0, 0, word_b]).evidence() == :against
+  expect DelayLine.new().evidence() == :against
+}
