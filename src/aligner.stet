@@ -1,0 +1,104 @@
+// Finds where the words begin, and which copy is which.
+//
+// A symbol comes every 20 bits, so there are 20 alignments, and each bit tests one of them. The
+// receiver keeps to its alignment through a fade, so that it can read the first copy that gets
+// through. It moves only when its own alignment is failing and another one is working.
+
+must not panic
+
+import ./code
+import ./delay_line { Evidence, Reading }
+
+pub const period = 2 * code.word_bits
+
+// This many agreeing pairs, with nothing against them in between, make an alignment convincing.
+const streak_needed = 3
+const streak_bits = 2
+
+// Text that repeats every seven symbols also agrees with the copies swapped, so one stray miss
+// mustn't be enough to move.
+const misses_to_move = 2
+const misses_to_give_up = 32
+
+type Streaks = u64 where it < 1 << (streak_bits * period)
+type Countdown = u8 where 1 <= it <= period
+type Misses = u8 where it <= misses_to_give_up
+
+pub type Event =
+  | nothing
+  | pair_ready  // the delay line holds both copies of the next symbol
+  | found       // it had no alignment, and now has one
+  | slipped     // it moved to another alignment
+  | gave_up     // the signal has gone
+
+pub type Aligner {
+  // A shift register with each alignment's streak. The one that the next bit tests is at the top.
+  streaks: Streaks = 0,
+  // The bits until the next pair is ready, or none if there's no alignment.
+  pub readonly countdown: Countdown? = none,
+  // The losses and conflicts since the last sure reading.
+  pub readonly misses: Misses = 0,
+}
+
+pub fn Aligner.new() -> Aligner { Aligner {} }
+
+// Call this for each bit.
+pub fn Aligner.step(edit self, evidence: Evidence) -> Event {
+  claim (result is :pair_ready) == (old @countdown == 1)
+  claim if result is :pair_ready | :found | :slipped { @countdown == period }
+
+  // Whatever the other alignments show, it stays with one that has missed less than twice.
+  claim if old @countdown is some(left) and left > 1 and old @misses < 2 {
+    result is :nothing and @countdown == left - 1 and @misses == old @misses
+  }
+
+  is_convincing = @extend_streak(evidence) == streak_needed and evidence is :for_it
+  left = @countdown else return if is_convincing { @align(:found) } else { :nothing }
+  if left == 1 {
+    @countdown = period
+    return :pair_ready
+  }
+
+  if is_convincing and @misses >= misses_to_move { return @align(:slipped) }
+  if @misses == misses_to_give_up {
+    @countdown = none
+    return :gave_up
+  }
+
+  @countdown = left - 1
+  :nothing
+}
+
+// Returns the new streak of the alignment that this bit tests.
+fn Aligner.extend_streak(edit self, evidence: Evidence) -> u64 {
+  top = streak_bits * (period - 1)
+  streak: u64 = match evidence {
+    :for_it => min((@streaks >> top) + 1, streak_needed)
+    :neutral => @streaks >> top
+    :against => 0
+  }
+
+  @streaks = ((@streaks % (1 << top)) << streak_bits) + streak
+  streak
+}
+
+// The evidence runs one symbol ahead of the merge, so the pair that settled it is still to be read.
+fn Aligner.align(edit self, event: Event) -> Event {
+  @countdown = period
+  @misses = 0
+  event
+}
+
+// Call this with the reading of each pair that was ready.
+pub fn Aligner.note(edit self, reading: Reading) {
+  // A symbol with one valid copy never counts against the alignment.
+  claim if reading is :sure(_) | :shaky(_) { @misses <= old @misses }
+  claim reading is :sure(:end) or @countdown == old @countdown
+
+  match reading {
+    :sure(:end) => @countdown = none  // Only static follows a sign-off.
+    :sure(_) => @misses = 0
+    :shaky(_) => {}
+    :conflict | :lost => @misses = min(@misses + 1, misses_to_give_up)
+  }
+}

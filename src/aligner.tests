@@ -1,0 +1,59 @@
+// Runs for one symbol's time, in which only the alignment `at` gets anything but `:against`.
+// Returns each event, and its bit.
+fn Aligner.round(edit self, at: Int, evidence: Evidence) -> List<(Int, Event)> {
+  var events = List<(Int, Event)>()
+  for bit in 0..period {
+    event = @step(if bit == at { evidence } else { :against })
+    if event is not :nothing { events.push((bit, event)) }
+  }
+
+  events
+}
+
+fn aligned_at(at: Int) -> Aligner {
+  var aligner = Aligner.new()
+  for _ in 0..2 { expect aligner.round(at, :for_it).is_empty() }
+  expect aligner.round(at, :for_it) == [(at, :found)]
+  aligner
+}
+
+test "three agreements find any alignment, which then comes round every 20 bits" {
+  at = each(0..20)
+  var aligner = aligned_at(at)
+  for _ in 0..3 { expect aligner.round(at, :neutral) == [(at, :pair_ready)] }
+}
+
+test "a lone copy keeps a streak, and a miss ends it" {
+  var aligner = Aligner.new()
+  so_far: [Evidence] = [:for_it, :for_it, :against, :for_it, :neutral, :for_it, :neutral]
+  for evidence in so_far { expect aligner.round(4, evidence).is_empty() }
+  expect aligner.round(4, :for_it) == [(4, :found)]
+}
+
+test "it moves to a better alignment only after two misses" {
+  var aligner = aligned_at(4)
+  aligner.note(:lost)
+  aligner.note(:shaky(:a))
+  for _ in 0..5 { expect aligner.round(14, :for_it) == [(4, :pair_ready)] }
+
+  aligner.note(:conflict)
+  expect aligner.round(14, :for_it) == [(4, :pair_ready), (14, :slipped)]
+  expect aligner.round(14, :for_it) == [(14, :pair_ready)]
+}
+
+test "it gives up after 32 misses with no sure reading" {
+  var aligner = aligned_at(4)
+  for _ in 0..31 { aligner.note(:lost) }
+  aligner.note(:sure(:a))
+  for _ in 0..31 { aligner.note(:lost) }
+  expect aligner.round(4, :against) == [(4, :pair_ready)]
+
+  aligner.note(:lost)
+  expect aligner.round(4, :against) == [(0, :gave_up)]
+}
+
+test "it lets go after a sign-off" {
+  var aligner = aligned_at(4)
+  aligner.note(:sure(:end))
+  expect aligner.round(4, :neutral).is_empty()
+}
