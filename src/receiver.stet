@@ -1,0 +1,92 @@
+// The whole decoder. It takes a bit at a time, and answers each with at most one stroke.
+
+must not panic
+
+import ./aligner { Aligner }
+import ./code { Symbol }
+import ./delay_line { DelayLine }
+import ./teleprinter { Stroke, Teleprinter, gap_mark }
+
+// After this much silence, every first copy that was heard has reached the merge.
+const draining_bits = (code.slots_apart + 2) * code.word_bits
+
+pub type Receiver { line: DelayLine, aligner: Aligner, teleprinter: Teleprinter }
+
+pub fn Receiver.new() -> Receiver {
+  Receiver { line: DelayLine.new(), aligner: Aligner.new(), teleprinter: Teleprinter.new() }
+}
+
+pub fn Receiver.hear(edit self, bit: Bool) -> Stroke {
+  claim never allocates
+
+  // A character with one valid copy is printed.
+  claim if (old self).is_due() and @lone_copy()?.character(old @teleprinter.shift) is some(heard) {
+    result == :plain(heard) or result == :flagged(heard)
+  }
+
+  // Two valid copies that disagree give a doubt mark, and so do two invalid ones.
+  claim if (old self).is_due() and @copies_disagree() { result == :flagged('?') }
+  claim if (old self).is_due() and @is_lost() { result == :flagged('_') }
+
+  // Whatever might have hidden a shift starts the flagging, and only a sure shift ends it.
+  claim if result is :flagged(_) | :unseen { @teleprinter.is_flagged }
+  claim if old @aligner.countdown is none and @aligner.countdown is not none {
+    @teleprinter.is_flagged
+  }
+
+  claim if (old self).is_due() and @line.merge() is :sure(:letters | :figures) {
+    not @teleprinter.is_flagged and @line.merge() == :sure(@teleprinter.shift.symbol())
+  } else {
+    if old @teleprinter.is_flagged { @teleprinter.is_flagged and result is not :plain(_) }
+  }
+
+  // Nobody reads unflagged text that wasn't heard for sure, or that a doubtful shift has changed.
+  claim if result is :plain(printed) {
+    @line.merge() is :sure(symbol) and symbol.character(old @teleprinter.shift) == printed
+  }
+
+  claim if @teleprinter.shift != old @teleprinter.shift and not @teleprinter.is_flagged {
+    @line.merge() == :sure(@teleprinter.shift.symbol())
+  }
+
+  @line.push(bit)
+  match @aligner.step(@line.evidence()) {
+    :nothing => :nothing
+    :pair_ready => {
+      reading = @line.merge()
+      @aligner.note(reading)
+      @teleprinter.strike(reading)
+    }
+    :found => {
+      @teleprinter.lose_track()
+      :nothing
+    }
+    :slipped => {
+      @teleprinter.lose_track()
+      :flagged(gap_mark)
+    }
+    :gave_up => :cut
+  }
+}
+
+// Call this when the signal ends, to get what's still in the delay line.
+pub fn Receiver.finish(edit self, print: fn(Stroke)) {
+  for _ in 0..draining_bits { print(@hear(false)) }
+  print(:cut)
+}
+
+// Whether the receiver is aligned, and the next bit brings a pair of copies to the merge.
+spec fn Receiver.is_due(self) -> Bool { @aligner.countdown == 1 }
+
+spec fn Receiver.lone_copy(self) -> Symbol? {
+  if @line.first_copy() is none { return @line.second_copy() }
+  if @line.second_copy() is none { @line.first_copy() } else { none }
+}
+
+spec fn Receiver.copies_disagree(self) -> Bool {
+  @line.first_copy() is some(first) and @line.second_copy() is some(second) and first != second
+}
+
+spec fn Receiver.is_lost(self) -> Bool {
+  @line.first_copy() is none and @line.second_copy() is none
+}
