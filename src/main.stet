@@ -3,6 +3,8 @@
 import cli
 import io
 import system
+import ./page { Page }
+import ./receiver { Receiver }
 import ./sender
 import ./signal
 
@@ -11,13 +13,15 @@ import ./signal
 data Options { command: Command }
 
 type Command =
-  | send(Input)  // turn text into a signal
+  | send(Input)     // turn text into a signal
+  | receive(Input)  // print the bulletins in a signal, with doubts marked
 
 data Input { file: cli.File? }
 
 Options is cli.Cli { command as "COMMAND" }
 Input is cli.Cli { file as "FILE" }
 
+const doubtful: u8 = 1
 const bad_input: u8 = 2
 
 fn report(exit_code: u8, message: Str) -> u8 {
@@ -41,9 +45,38 @@ fn send(take input: io.Reader) -> u8 {
   0
 }
 
+// Passes on each bit of a signal, and writes what `visit` adds to `out` before it waits for more.
+inline fn stream_bits(take input: io.Reader, edit out: List<u8>, visit: fn(Bool, edit List<u8>)) {
+  var offset: Size = 0
+  for piece in take input {
+    signal.each_bit(piece, offset, bit => visit(bit, edit out))
+    offset += piece.size
+    io.with_stdout(add => add(out))
+    out.clear()
+  }
+}
+
+fn receive(take input: io.Reader) -> u8 {
+  var receiver = Receiver.new(), page = Page.new(), out = List<u8>(), problem: Text? = none
+  stream_bits(
+    input,
+    edit out,
+    (bit, edit text) => page.print(receiver.hear(bit), edit text),
+  ) catch e {
+    problem = "{e}"  // What was heard up to here is still worth printing.
+  }
+
+  receiver.finish(stroke => page.print(stroke, edit out))
+  io.with_stdout(add => add(out))
+  if problem is some(message) { return report(bad_input, message) }
+  if not page.has_bulletin { return report(doubtful, "no bulletin was heard") }
+  if page.has_doubt { doubtful } else { 0 }
+}
+
 fn run(command: Command) -> u8 {
   match command {
     :send(input) => send(io.reader_or_stdin(input.file?.path()))
+    :receive(input) => receive(io.reader_or_stdin(input.file?.path()))
   }
 }
 

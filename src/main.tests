@@ -29,3 +29,31 @@ test "send refuses what it can't send, and sends none of it" with scenarios {
     expect run_command("send latin") == refusal("the text isn't UTF-8")
   })
 }
+
+fn sent_bits() -> Text { run_command("send route").stdout.replace("\n", "") }
+
+test "receive prints what was sent" with scenarios {
+  with_tool(() => {
+    expect run_command("receive", input: run_command("send route").stdout)
+      == CommandResult { stdout: "HOLD AT 78N\n\n" }
+  })
+}
+
+test "receive exits with 1 if anything is in doubt, or nothing was heard" with scenarios {
+  with_tool(() => {
+    // The signal stops just after the first copy of the 7.
+    expect run_command("receive", input: sent_bits().first_bytes(24 * 20 + 10))
+      == CommandResult { exit_code: 1, stdout: "HOLD AT [7~]\n\n" }
+    expect run_command("receive", input: each("", "0101 1100"))
+      == CommandResult { exit_code: 1, stderr: "icerx: no bulletin was heard\n" }
+  })
+}
+
+test "receive stops at a byte that isn't a bit, and prints what came before" with scenarios {
+  with_tool(() => {
+    expect run_command("receive", input: sent_bits() + "2" + sent_bits()) == CommandResult {
+      ..refusal("byte 721 of the signal isn't 0, 1 or white space"),
+      stdout: "HOLD AT 78N\n\n",
+    }
+  })
+}

@@ -5,6 +5,23 @@ import ./code { Word }
 
 const line_bits = 80
 
+pub data NotABit { position: Int }
+
+NotABit is Shown {
+  fn text(self) -> Text { "byte {@position} of the signal isn't 0, 1 or white space" }
+}
+
+// Passes on each bit of a piece of a signal, which has `offset` bytes before it.
+pub inline fn each_bit(piece: [u8], offset: Size, visit: fn(Bool)) {
+  for at, byte in piece {
+    if byte is '0'..='1' {
+      visit(byte == '1')
+    } else if not byte.is_space() {
+      fail NotABit { position: offset + at + 1 }
+    }
+  }
+}
+
 // Lays bits out in lines.
 pub type Writer { column: Size = 0 } where column < line_bits
 
