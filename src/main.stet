@@ -3,6 +3,7 @@
 import cli
 import io
 import system
+import ./link { Conditions, Link }
 import ./page { Page }
 import ./receiver { Receiver }
 import ./sender
@@ -13,13 +14,24 @@ import ./signal
 data Options { command: Command }
 
 type Command =
-  | send(Input)     // turn text into a signal
-  | receive(Input)  // print the bulletins in a signal, with doubts marked
+  | send(Input)        // turn text into a signal
+  | link(LinkOptions)  // pass a signal through a simulated radio link
+  | receive(Input)     // print the bulletins in a signal, with doubts marked
 
 data Input { file: cli.File? }
 
+data LinkOptions {
+  file: cli.File?,
+  seed: Int = 1,            // the same seed does the same damage
+  fade_every: Size = 1000,  // mean bits between fades, or 0 for none
+  fade_length: Size = 30,   // mean bits in a fade
+  flip_every: Size = 1000,  // mean bits between single wrong bits, or 0 for none
+  slip_every: Size = 5000,  // mean bits between dropped or repeated bits, or 0 for none
+}
+
 Options is cli.Cli { command as "COMMAND" }
 Input is cli.Cli { file as "FILE" }
+LinkOptions is cli.Cli { file as "FILE" }
 
 const doubtful: u8 = 1
 const bad_input: u8 = 2
@@ -56,6 +68,21 @@ inline fn stream_bits(take input: io.Reader, edit out: List<u8>, visit: fn(Bool,
   }
 }
 
+fn simulate_link(take input: io.Reader, options: LinkOptions) -> u8 {
+  LinkOptions { seed, fade_every, fade_length, flip_every, slip_every, .. } = options
+  var link = Link.new(Conditions { fade_every, fade_length, flip_every, slip_every }, seed)
+  var writer = signal.Writer.new(), out = List<u8>()
+  link.static(heard => writer.add_bit(heard, edit out))
+  stream_bits(input, edit out, (bit, edit bits) => {
+    link.carry(bit, heard => writer.add_bit(heard, edit bits))
+  })
+
+  link.static(heard => writer.add_bit(heard, edit out))
+  writer.finish(edit out)
+  io.with_stdout(add => add(out))
+  0
+}
+
 fn receive(take input: io.Reader) -> u8 {
   var receiver = Receiver.new(), page = Page.new(), out = List<u8>(), problem: Text? = none
   stream_bits(
@@ -76,6 +103,7 @@ fn receive(take input: io.Reader) -> u8 {
 fn run(command: Command) -> u8 {
   match command {
     :send(input) => send(io.reader_or_stdin(input.file?.path()))
+    :link(options) => simulate_link(io.reader_or_stdin(options.file?.path()), options)
     :receive(input) => receive(io.reader_or_stdin(input.file?.path()))
   }
 }

@@ -57,3 +57,28 @@ test "receive stops at a byte that isn't a bit, and prints what came before" wit
     }
   })
 }
+
+test "a quiet link only adds static at the ends" with scenarios {
+  with_tool(() => {
+    heard = run_command("link --fade-every 0 --flip-every 0 --slip-every 0", input: sent_bits())
+    bits = heard.stdout.replace("\n", "")
+    expect heard.exit_code == 0 and bits.contains(sent_bits()) and bits.size > sent_bits().size
+    expect run_command("receive", input: heard.stdout)
+      == CommandResult { stdout: "HOLD AT 78N\n\n" }
+  })
+}
+
+test "the seed chooses the damage" with scenarios {
+  with_tool(() => {
+    heard = run_command("link --seed 5", input: sent_bits())
+    expect heard == run_command("link --seed 5", input: sent_bits())
+    expect heard != run_command("link --seed 6", input: sent_bits())
+  })
+}
+
+test "link refuses a negative mean, and a byte that isn't a bit" with scenarios {
+  with_tool(() => {
+    expect run_command("link --fade-every -1").exit_code == 2
+    expect run_command("link route") == refusal("byte 1 of the signal isn't 0, 1 or white space")
+  })
+}
