@@ -1,4 +1,54 @@
 import bytes
+import random
+import ./code { Word }
+import ./link { Conditions, Link }
+import ./page { Page }
+import ./sender
+
+const route = "HOLD AT 78-15.2N 015-30.5E\nTHEN STEER 042\n"
+
+// The route's first symbol comes after the calling signal and the start.
+const first_text_symbol = 13
+
+fn symbols_of(text: Str) -> List<Symbol> { sender.compose(text).flat_map(bulletin => bulletin) }
+
+fn bits_of(words: [Word]) -> List<Bool> {
+  List.filled_by(10 * words.size, at => (words[at / 10] >> (9 - at % 10)) & 1 == 1)
+}
+
+fn signal_of(text: Str) -> List<Bool> {
+  sender.compose(text).flat_map(bulletin => bits_of(sender.stagger(bulletin)))
+}
+
+fn received(bits: [Bool]) -> Text {
+  var receiver = Receiver.new(), page = Page.new(), out = List<u8>()
+  for bit in bits { page.print(receiver.hear(bit), edit out) }
+  receiver.finish(stroke => page.print(stroke, edit out))
+  out.utf8_lossy()
+}
+
+// Sends the route, with other words in place of the two copies of its symbol number `at`.
+fn received_with(at: Int, first: Word, second: Word) -> Text {
+  var words = sender.stagger(symbols_of(route))
+  words[2 * (first_text_symbol + at)] = first
+  words[2 * (first_text_symbol + at) + 7] = second
+  received(bits_of(words))
+}
+
+// Whether a reader who believes all that's outside brackets is right: some text in place of each
+// pair of brackets gives what was sent. The page may add line ends beside a pair.
+fn is_honest(printed: Str, sent: Str) -> Bool {
+  believed = printed.split('[').map(part => (part.cut(']').1 else part).trim_chars("\n"))
+  var rest = sent.trim_chars("\n")
+  if believed.size == 1 { return believed[0] == rest }
+
+  rest = rest.strip_prefix(believed[0]) else return false
+  for part in believed[1..believed.size - 1] { rest = rest.cut_text(part).1 else return false }
+  rest.ends_with(believed[believed.size - 1])
+}
+
+expect is_honest("7[_]-15[]N\n\n", "78-15N\n") and is_honest("[~]15N\n", "78-15N\n")
+expect not is_honest(each("78-5N", "7[_]-16N", "8[_]N", "78[_]15", "[_]15[_]78[_]"), "78-15N")
 
 // The estimate is a little high: it gives 32 for the delay line's two u64s.
 test "all of the decoding state fits in four dozen bytes" {
@@ -9,4 +59,121 @@ test "silence or a steady carrier gives nothing" {
   var receiver = Receiver.new()
   bit = each(false, true)
   for _ in 0..1000 { expect receiver.hear(bit) is :nothing }
+}
+
+test "a clean signal prints what was sent, whichever bit it starts on" {
+  var rng = random.new(1)
+  static = List.filled_by(each(0..20) + 100, _ => rng.below(2) == 1)
+  expect received(static + signal_of(route) + static + signal_of(route)) == "{route}\n{route}\n"
+}
+
+test "any text comes through a clean signal" (keys: List<(Symbol, code.Shift)>) {
+  var typed = ""
+  for (symbol, shift) in keys {
+    if symbol.character(shift) is some(character) { typed.push(character) }
+  }
+
+  lines = typed.lines().filter(line => not line.is_blank())
+  text = lines.map(line => "{line}\n").join("")
+  expect received(signal_of(text)) == if lines.is_empty() { "" } else { "{text}\n" }
+}
+
+test "text that agrees with itself doesn't disturb the alignment" {
+  text = each("0", "78.15 ", "ABCDEFG").repeat(30) + "\n"
+  expect received(signal_of(text)) == "{text}\n"
+}
+
+test "a receiver that tunes in late says so, and never misleads" {
+  bits = signal_of(route)
+  for skipped in 0..first_text_symbol * 20 - 60 { expect received(bits[skipped..]) == "{route}\n" }
+  for skipped in 300..700 {
+    printed = received(bits[skipped..])
+    expect printed.starts_with("[~") and printed.ends_with(" STEER 042\n\n")
+    expect is_honest(printed, route)
+  }
+}
+
+test "a signal that stops early ends with a gap mark" {
+  bits = signal_of(route)
+  for size in 270..bits.size - 120 {
+    printed = received(bits[..size])
+    expect printed.ends_with("~]\n\n") and is_honest(printed, route)
+  }
+}
+
+test "every character is printed, even if each has lost a copy" (seed: Int) {
+  var rng = random.new(seed), words = sender.stagger(symbols_of(route))
+  for at in first_text_symbol..words.size / 2 - 6 {
+    var garbage: Word = Symbol.a.word
+    while code.decode(garbage) is not none { garbage = u16(rng.below(1024)) }
+    words[2 * at + 7 * rng.below(2)] = garbage
+  }
+
+  expect received(bits_of(words)).replace("[", "").replace("]", "") == "{route}\n"
+}
+
+test "a dropout of 41 bits anywhere in a bulletin leaves no trace" {
+  clean = signal_of(route)
+  for start in 100..clean.size - 41 {
+    var bits = copy clean
+    bits[start..start + 41].fill(false)
+    expect received(bits) == "{route}\n"
+  }
+}
+
+test "two valid copies that disagree give a doubt mark" {
+  // Symbol 11 is the 7, which is on the G key.
+  expect received_with(11, Symbol.g.word, Symbol.g.word) == "{route}\n"
+  expect received_with(11, Symbol.g.word, Symbol.f.word)
+    == "HOLD AT [?8-15.2]N 015-30.5E\nTHEN STEER 042\n\n"
+}
+
+test "after a lost shift, text is flagged until the next one" {
+  // Symbol 9 is the shift to figures, ahead of the space.
+  expect received_with(9, 0, 0) == "HOLD AT[_ GHMAEKB]N 015-30.5E\nTHEN STEER 042\n\n"
+}
+
+test "a fade of any length, anywhere, never misleads" {
+  clean = signal_of(route)
+  length = each(5, 12, 25, 45, 55, 65, 72, 80, 90, 110, 200, 700)
+  var rng = random.new(length)
+  for start in 0..clean.size - length by 3 {
+    var bits = copy clean
+    for at in start..start + length { bits[at] = rng.below(2) == 1 }
+    expect is_honest(received(bits), route)
+  }
+}
+
+test "after a long fade it gives up, and then picks the bulletin up again" {
+  bits = signal_of(route)
+  printed = received(bits[..500] + List.filled(2000, false) + bits[500..])
+
+  // The 8 and the dash go to finding the alignment again.
+  expect printed == "HOLD AT [7{"_".repeat(32)}~]\n\n[~15.2]N 015-30.5E\nTHEN STEER 042\n\n"
+}
+
+test "after a slip of any size it leaves a mark, and recovers" {
+  bits = signal_of(route)
+  size = each(1..=20)
+  is_dropped = each(true, false)
+  for at in 300..700 by 7 {
+    printed = received(bits[..at] + bits[if is_dropped { at + size } else { at - size }..])
+    expect printed.ends_with("\nTHEN STEER 042\n\n") and is_honest(printed, route)
+  }
+}
+
+test "a link with every kind of damage doesn't mislead, and most of the text is unflagged" {
+  conditions = Conditions { fade_every: 1000, fade_length: 30, flip_every: 1000, slip_every: 5000 }
+  var unflagged = 0
+  for seed in 0..300 {
+    var link = Link.new(conditions, seed), heard = List<Bool>()
+    link.static(bit => heard.push(bit))
+    for sent in signal_of(route) { link.carry(sent, bit => heard.push(bit)) }
+    link.static(bit => heard.push(bit))
+    printed = received(heard)
+    expect is_honest(printed, route)
+    unflagged += printed.split('[').map(part => (part.cut(']').1 else part).size).sum()
+  }
+
+  expect unflagged > 300 * route.size * 85 / 100
 }
