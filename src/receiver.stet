@@ -19,6 +19,13 @@ pub fn Receiver.new() -> Receiver {
 pub fn Receiver.hear(edit self, bit: Bool) -> Stroke {
   claim never allocates
 
+  // Until it misses twice, or hears a sign-off, an aligned receiver reads a pair every 20 bits.
+  claim if old @aligner.countdown is some(left) and old @aligner.misses < 2 {
+    @aligner.countdown == (if left == 1 { 20 } else { left - 1 }) or result is :end
+  }
+
+  claim if @line.merge() is :sure(_) | :shaky(_) { @aligner.misses <= old @aligner.misses }
+
   // A character with one valid copy is printed.
   claim if (old self).is_due() and @lone_copy()?.character(old @teleprinter.shift) is some(heard) {
     result == :plain(heard) or result == :flagged(heard)
@@ -29,6 +36,7 @@ pub fn Receiver.hear(edit self, bit: Bool) -> Stroke {
   claim if (old self).is_due() and @is_lost() { result == :flagged('_') }
 
   // Whatever might have hidden a shift starts the flagging, and only a sure shift ends it.
+  claim if (old self).is_due() and @line.merge() is not :sure(_) { @teleprinter.is_flagged }
   claim if result is :flagged(_) | :unseen { @teleprinter.is_flagged }
   claim if old @aligner.countdown is none and @aligner.countdown is not none {
     @teleprinter.is_flagged
@@ -38,6 +46,13 @@ pub fn Receiver.hear(edit self, bit: Bool) -> Stroke {
     not @teleprinter.is_flagged and @line.merge() == :sure(@teleprinter.shift.symbol())
   } else {
     if old @teleprinter.is_flagged { @teleprinter.is_flagged and result is not :plain(_) }
+  }
+
+  // When there's no doubt, the character isn't flagged.
+  claim if (old self).is_due()
+      and not old @teleprinter.is_flagged
+      and @line.merge() is :sure(sure) {
+    if sure.character(old @teleprinter.shift) is some(heard) { result == :plain(heard) }
   }
 
   // Nobody reads unflagged text that wasn't heard for sure, or that a doubtful shift has changed.
