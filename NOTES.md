@@ -4,9 +4,9 @@
 - **Which losses "might have been a shift"?** Here, all of them, and every disagreement too, even
   between two letters. If one copy turned into another word, the other may have done so as well.
 - **Is a character with one valid copy also trusted?** It's always printed, but static sometimes
-  makes a valid word. So if the signal around that copy was bad, the character is printed flagged,
-  and counts as a loss that might have been a shift. A shift that arrives that way takes effect, but
-  doesn't end the flagging.
+  makes a valid word. So it's flagged if the signal around that copy was bad, or if it's in a number
+  and the other copy is more than one bit off. It then counts as a loss that might have been a
+  shift. A shift that arrives that way takes effect, but doesn't end the flagging.
 
 ## Rules that must always hold
 1. A fade or a slip doesn't change a position without leaving a mark.

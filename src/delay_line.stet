@@ -23,8 +23,8 @@ type Age = Int where 0 <= it < 2 * half_words
 
 // What the two copies of one symbol add up to.
 pub type Reading =
-  | sure(Symbol)   // both copies agree, or the only valid one came through a good signal
-  | shaky(Symbol)  // the only valid copy came through a bad signal, so it may be static
+  | sure(Symbol)   // both copies agree, or the only valid one has enough witnesses
+  | shaky(Symbol)  // the only valid copy has too few, so it may be static
   | conflict       // both are valid, and they differ
   | lost           // neither is valid
 
@@ -59,7 +59,10 @@ fn DelayLine.word(self, age: Age) -> Word {
 pub fn DelayLine.first_copy(self) -> Symbol? { decode(@word(first_age)) }
 pub fn DelayLine.second_copy(self) -> Symbol? { decode(@word(second_age)) }
 
-pub fn DelayLine.merge(self) -> Reading {
+pub fn DelayLine.differing_bits(self) -> Int { (@word(first_age) ^ @word(second_age)).count_ones() }
+
+// A strict merge trusts a lone copy only if the other copy is just one bit away from it.
+pub fn DelayLine.merge(self, is_strict: Bool) -> Reading {
   claim match (@first_copy(), @second_copy()) {
     (some(one), some(other)) => if one == other {
       result == :sure(one)
@@ -70,6 +73,8 @@ pub fn DelayLine.merge(self) -> Reading {
     (none, none) => result is :lost
   }
 
+  claim if is_strict and result is :sure(_) { @differing_bits() <= 1 }
+
   // Static that passes for a lone copy isn't trusted, if the fade also spoiled the words between.
   claim if @first_copy() != @second_copy() and every age in 3..9 { decode(@word(age)) is none } {
     result is not :sure(_)
@@ -77,21 +82,24 @@ pub fn DelayLine.merge(self) -> Reading {
 
   match (@first_copy(), @second_copy()) {
     (some(first), some(second)) => if first == second { :sure(first) } else { :conflict }
-    (some(first), none) => if @is_witnessed(first_age) { :sure(first) } else { :shaky(first) }
-    (none, some(second)) => if @is_witnessed(second_age) { :sure(second) } else { :shaky(second) }
+    (some(first), none) => @judge_lone(first, first_age, is_strict)
+    (none, some(second)) => @judge_lone(second, second_age, is_strict)
     (none, none) => :lost
   }
 }
 
 // One word of static in 32 is valid, so a lone copy isn't enough by itself. But a fade that reaches
-// both copies spoils the words between them too, and so leaves too few witnesses.
-fn DelayLine.is_witnessed(self, age: Age) -> Bool {
+// both copies spoils the words between them too, and so leaves too few witnesses. The neighbors
+// can't reveal two brief fades, one on each copy, which is what a strict merge is for.
+fn DelayLine.judge_lone(self, symbol: Symbol, age: Age, is_strict: Bool) -> Reading {
   require age == first_age or age == second_age
 
-  is_near_miss = (@word(first_age) ^ @word(second_age)).count_ones() == 1
+  is_near_miss = @differing_bits() == 1
+  if is_strict and not is_near_miss { return :shaky(symbol) }
+
   neighbors = [age - 2, age - 1, age + 1, age + 2]
   valid = neighbors.count(neighbor => decode(@word(neighbor)) is not none)
-  valid + Int(is_near_miss) >= witnesses_needed
+  if valid + Int(is_near_miss) >= witnesses_needed { :sure(symbol) } else { :shaky(symbol) }
 }
 
 // Compares the pair of words that `merge` will get to in two slots' time.

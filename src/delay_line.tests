@@ -9,12 +9,12 @@ fn line_of(words: [Word]) -> DelayLine {
 }
 
 // Merges two copies that arrive among valid words, apart from those at `spoiled`.
-fn merged(first: Word, second: Word, spoiled: [Int] = []) -> Reading {
+fn merged(first: Word, second: Word, spoiled: [Int] = [], is_strict: Bool = false) -> Reading {
   var words = List.filled(12, Symbol.x.word)
   words[2] = first
   words[9] = second
   for at in spoiled { words[at] = 0 }
-  line_of(words).merge()
+  line_of(words).merge(is_strict)
 }
 
 const word_a = Symbol.a.word
@@ -43,6 +43,13 @@ test "a copy that's one bit off makes up for one bad neighbor, but not for two" 
   expect merged(word_a, word_a ^ 1, [3]) == :sure(:a)
   expect merged(word_a, word_a ^ 3, [3]) == :shaky(:a)
   expect merged(word_a, word_a ^ 1, [3, 4]) == :shaky(:a)
+}
+
+test "a strict merge trusts a lone copy only if the other is one bit off" {
+  expect merged(word_a, word_a, is_strict: true) == :sure(:a)
+  expect merged(word_a ^ 1, word_a, is_strict: true) == :sure(:a)
+  expect merged(word_a ^ 3, word_a, is_strict: true) == :shaky(:a)
+  expect merged(word_a, word_a ^ 1, [3, 4], is_strict: true) == :shaky(:a)
 }
 
 test "the evidence for an alignment comes from the newest pair" {

@@ -16,7 +16,7 @@ test "send writes lines of bits, from a file or standard input" with scenarios {
 
     // There are 12 calling symbols, a start, 12 characters, 5 shifts and 6 ends.
     expect sent.stdout.lines().map(line => line.size) == List.filled(36 * 20 / 80, 80)
-    expect sent.stdout.starts_with("1101110000" + "1110000110")
+    expect sent.stdout.starts_with("1110000110" + "1101110000")
   })
 }
 
@@ -43,7 +43,7 @@ test "receive exits with 1 if anything is in doubt, or nothing was heard" with s
   with_tool(() => {
     // The signal stops just after the first copy of the 7.
     expect run_command("receive", input: sent_bits().first_bytes(24 * 20 + 10))
-      == CommandResult { exit_code: 1, stdout: "HOLD AT [7~]\n\n" }
+      == CommandResult { exit_code: 1, stdout: "HOLD AT[ 7~]\n\n" }
     expect run_command("receive", input: each("", "0101 1100"))
       == CommandResult { exit_code: 1, stderr: "icerx: no bulletin was heard\n" }
   })

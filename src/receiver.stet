@@ -4,7 +4,7 @@ must not panic
 
 import ./aligner { Aligner }
 import ./code { Symbol }
-import ./delay_line { DelayLine }
+import ./delay_line { DelayLine, Reading }
 import ./teleprinter { Stroke, Teleprinter, gap_mark }
 
 // After this much silence, every first copy that was heard has reached the merge.
@@ -24,7 +24,7 @@ pub fn Receiver.hear(edit self, bit: Bool) -> Stroke {
     @aligner.countdown == (if left == 1 { 20 } else { left - 1 }) or result is :end
   }
 
-  claim if @line.merge() is :sure(_) | :shaky(_) { @aligner.misses <= old @aligner.misses }
+  claim if @reading(old self) is :sure(_) | :shaky(_) { @aligner.misses <= old @aligner.misses }
 
   // A character with one valid copy is printed.
   claim if (old self).is_due() and @lone_copy()?.character(old @teleprinter.shift) is some(heard) {
@@ -36,14 +36,14 @@ pub fn Receiver.hear(edit self, bit: Bool) -> Stroke {
   claim if (old self).is_due() and @is_lost() { result == :flagged('_') }
 
   // Whatever might have hidden a shift starts the flagging, and only a sure shift ends it.
-  claim if (old self).is_due() and @line.merge() is not :sure(_) { @teleprinter.is_flagged }
+  claim if (old self).is_due() and @reading(old self) is not :sure(_) { @teleprinter.is_flagged }
   claim if result is :flagged(_) | :unseen { @teleprinter.is_flagged }
   claim if old @aligner.countdown is none and @aligner.countdown is not none {
     @teleprinter.is_flagged
   }
 
-  claim if (old self).is_due() and @line.merge() is :sure(:letters | :figures) {
-    not @teleprinter.is_flagged and @line.merge() == :sure(@teleprinter.shift.symbol())
+  claim if (old self).is_due() and @reading(old self) is :sure(:letters | :figures) {
+    not @teleprinter.is_flagged and @reading(old self) == :sure(@teleprinter.shift.symbol())
   } else {
     if old @teleprinter.is_flagged { @teleprinter.is_flagged and result is not :plain(_) }
   }
@@ -51,24 +51,31 @@ pub fn Receiver.hear(edit self, bit: Bool) -> Stroke {
   // When there's no doubt, the character isn't flagged.
   claim if (old self).is_due()
       and not old @teleprinter.is_flagged
-      and @line.merge() is :sure(sure) {
+      and @reading(old self) is :sure(sure) {
     if sure.character(old @teleprinter.shift) is some(heard) { result == :plain(heard) }
   }
 
   // Nobody reads unflagged text that wasn't heard for sure, or that a doubtful shift has changed.
   claim if result is :plain(printed) {
-    @line.merge() is :sure(symbol) and symbol.character(old @teleprinter.shift) == printed
+    @reading(old self) is :sure(symbol) and symbol.character(old @teleprinter.shift) == printed
   }
 
   claim if @teleprinter.shift != old @teleprinter.shift and not @teleprinter.is_flagged {
-    @line.merge() == :sure(@teleprinter.shift.symbol())
+    @reading(old self) == :sure(@teleprinter.shift.symbol())
+  }
+
+  // An unflagged figure was heard twice, with at most one bit of difference.
+  claim if result is :plain(_)
+      and (@teleprinter.shift is :figures or (old self).teleprinter.is_in_number()) {
+    @line.differing_bits() <= 1
   }
 
   @line.push(bit)
   match @aligner.step(@line.evidence()) {
     :nothing => :nothing
     :pair_ready => {
-      reading = @line.merge()
+      // A reader can see that a word is misspelled, but not that a digit is wrong.
+      reading = @line.merge(is_strict: @teleprinter.is_in_number())
       @aligner.note(reading)
       @teleprinter.strike(reading)
     }
@@ -92,6 +99,11 @@ pub fn Receiver.finish(edit self, print: fn(Stroke)) {
 
 // Whether the receiver is aligned, and the next bit brings a pair of copies to the merge.
 spec fn Receiver.is_due(self) -> Bool { @aligner.countdown == 1 }
+
+// What the merge made of the copies, in the call that started from `before`.
+spec fn Receiver.reading(self, before: Receiver) -> Reading {
+  @line.merge(before.teleprinter.is_in_number())
+}
 
 spec fn Receiver.lone_copy(self) -> Symbol? {
   if @line.first_copy() is none { return @line.second_copy() }

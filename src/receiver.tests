@@ -35,6 +35,8 @@ fn received_with(at: Int, first: Word, second: Word) -> Text {
   received(bits_of(words))
 }
 
+fn without_brackets(printed: Str) -> Text { printed.replace("[", "").replace("]", "") }
+
 // Whether a reader who believes all that's outside brackets is right: some text in place of each
 // pair of brackets gives what was sent. The page may add line ends beside a pair.
 fn is_honest(printed: Str, sent: Str) -> Bool {
@@ -109,16 +111,35 @@ test "every character is printed, even if each has lost a copy" (seed: Int) {
     words[2 * at + 7 * rng.below(2)] = garbage
   }
 
-  expect received(bits_of(words)).replace("[", "").replace("]", "") == "{route}\n"
+  expect without_brackets(received(bits_of(words))) == "{route}\n"
 }
 
-test "a dropout of 41 bits anywhere in a bulletin leaves no trace" {
-  clean = signal_of(route)
+test "a dropout of 41 bits costs no character, and among letters leaves no trace" {
+  text = each(route, "HOLD AT THE ICE EDGE\n")
+  clean = signal_of(text)
   for start in 100..clean.size - 41 {
     var bits = copy clean
     bits[start..start + 41].fill(false)
+    printed = received(bits)
+    expect without_brackets(printed) == "{text}\n"
+    if text != route { expect printed == "{text}\n" }
+  }
+}
+
+test "one wrong bit anywhere in a bulletin leaves no trace" {
+  clean = signal_of(route)
+  for at in 0..clean.size {
+    var bits = copy clean
+    bits[at] = not bits[at]
     expect received(bits) == "{route}\n"
   }
+}
+
+test "two brief fades, one on each copy, can't change a position unmarked" {
+  // Symbol 11 is the 7, and symbol 19 is the N.
+  expect received_with(11, Symbol.p.word, 0b01011_01011)
+    == "HOLD AT [;8-15.2]N 015-30.5E\nTHEN STEER 042\n\n"
+  expect received_with(19, 0, Symbol.s.word) == "HOLD AT 78-15.2[S] 015-30.5E\nTHEN STEER 042\n\n"
 }
 
 test "two valid copies that disagree give a doubt mark" {
@@ -149,7 +170,7 @@ test "after a long fade it gives up, and then picks the bulletin up again" {
   printed = received(bits[..500] + List.filled(2000, false) + bits[500..])
 
   // The 8 and the dash go to finding the alignment again.
-  expect printed == "HOLD AT [7{"_".repeat(32)}~]\n\n[~15.2]N 015-30.5E\nTHEN STEER 042\n\n"
+  expect printed == "HOLD AT[ 7{"_".repeat(32)}~]\n\n[~15.2]N 015-30.5E\nTHEN STEER 042\n\n"
 }
 
 test "after a slip of any size it leaves a mark, and recovers" {

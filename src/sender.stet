@@ -74,9 +74,10 @@ fn frame(typed: [Key]) -> List<Symbol> {
 }
 
 // The calling signal alternates the two shifts. One repeated symbol would agree with itself in both
-// slots, and the receiver couldn't tell which copy is which.
+// slots, and the receiver couldn't tell which copy is which. It ends in letters, so that the
+// receiver doesn't take the start for part of a number.
 fn calling_symbol(at: Int) -> Symbol {
-  if at % 2 == 0 { :letters } else { :figures }
+  if at % 2 == 0 { :figures } else { :letters }
 }
 
 // Sends each symbol twice. First copies take the even slots, and second copies the odd ones.

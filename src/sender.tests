@@ -21,6 +21,6 @@ test "a character that the code lacks is refused, and so are the receiver's mark
 }
 
 test "the second copies follow three symbols behind" {
-  expected: [Symbol] = [:a, :figures, :b, :letters, :c, :figures, :d, :a, :e, :b]
+  expected: [Symbol] = [:a, :letters, :b, :figures, :c, :letters, :d, :a, :e, :b]
   expect stagger([:a, :b, :c, :d, :e]) == expected.map(symbol => symbol.word)
 }

@@ -24,9 +24,16 @@ pub type Stroke =
   | end     // it ends
   | cut     // the signal is gone
 
-pub type Teleprinter { pub readonly shift: Shift = :letters, pub readonly is_flagged: Bool = true }
+pub type Teleprinter {
+  pub readonly shift: Shift = :letters,
+  pub readonly is_flagged: Bool = true,
+  follows_figure: Bool = false,
+}
 
 pub fn Teleprinter.new() -> Teleprinter { Teleprinter {} }
+
+// A number takes in the character after its last figure, which in a position is the N, S, E or W.
+pub fn Teleprinter.is_in_number(self) -> Bool { @shift is :figures or @follows_figure }
 
 // Call this when symbols may have gone by unread, since any of them could have been a shift.
 pub fn Teleprinter.lose_track(edit self) { @is_flagged = true }
@@ -44,6 +51,7 @@ pub fn Teleprinter.strike(edit self, reading: Reading) -> Stroke {
   if symbol is :letters { @shift = :letters }
   if symbol is :figures { @shift = :figures }
   if symbol.character(@shift) is some(character) {
+    @follows_figure = @shift is :figures
     return if @is_flagged { :flagged(character) } else { :plain(character) }
   }
 
