@@ -14,8 +14,8 @@ test "send writes lines of bits, from a file or standard input" with scenarios {
     sent = run_command("send route")
     expect sent.exit_code == 0 and sent == run_command("send", input: "hold at 78n")
 
-    // There are 12 calling symbols, a start, 12 characters, 5 shifts and 6 ends.
-    expect sent.stdout.lines().map(line => line.size) == List.filled(36 * 20 / 80, 80)
+    // There are 12 calling symbols, a start, 12 characters, 6 shifts and 6 ends, of 20 bits each.
+    expect sent.stdout.lines().map(line => line.size) == List.filled(9, 80) + [20]
     expect sent.stdout.starts_with("1110000110" + "1101110000")
   })
 }
@@ -42,7 +42,7 @@ test "receive prints what was sent" with scenarios {
 test "receive exits with 1 if anything is in doubt, or nothing was heard" with scenarios {
   with_tool(() => {
     // The signal stops just after the first copy of the 7.
-    expect run_command("receive", input: sent_bits().first_bytes(24 * 20 + 10))
+    expect run_command("receive", input: sent_bits().first_bytes(25 * 20 + 10))
       == CommandResult { exit_code: 1, stdout: "HOLD AT[ 7~]\n\n" }
     expect run_command("receive", input: each("", "0101 1100"))
       == CommandResult { exit_code: 1, stderr: "icerx: no bulletin was heard\n" }
@@ -52,7 +52,7 @@ test "receive exits with 1 if anything is in doubt, or nothing was heard" with s
 test "receive stops at a byte that isn't a bit, and prints what came before" with scenarios {
   with_tool(() => {
     expect run_command("receive", input: sent_bits() + "2" + sent_bits()) == CommandResult {
-      ..refusal("byte 721 of the signal isn't 0, 1 or white space"),
+      ..refusal("byte 741 of the signal isn't 0, 1 or white space"),
       stdout: "HOLD AT 78N\n\n",
     }
   })

@@ -136,22 +136,27 @@ test "one wrong bit anywhere in a bulletin leaves no trace" {
 }
 
 test "two brief fades, one on each copy, can't change a position unmarked" {
-  // Symbol 11 is the 7, and symbol 19 is the N.
-  expect received_with(11, Symbol.p.word, 0b01011_01011)
+  // Symbol 12 is the 7, and symbol 20 is the N.
+  expect received_with(12, Symbol.p.word, 0b01011_01011)
     == "HOLD AT [;8-15.2]N 015-30.5E\nTHEN STEER 042\n\n"
-  expect received_with(19, 0, Symbol.s.word) == "HOLD AT 78-15.2[S] 015-30.5E\nTHEN STEER 042\n\n"
+  expect received_with(20, 0, Symbol.s.word) == "HOLD AT 78-15.2[S] 015-30.5E\nTHEN STEER 042\n\n"
 }
 
 test "two valid copies that disagree give a doubt mark" {
-  // Symbol 11 is the 7, which is on the G key.
-  expect received_with(11, Symbol.g.word, Symbol.g.word) == "{route}\n"
-  expect received_with(11, Symbol.g.word, Symbol.f.word)
+  // Symbol 12 is the 7, which is on the G key.
+  expect received_with(12, Symbol.g.word, Symbol.g.word) == "{route}\n"
+  expect received_with(12, Symbol.g.word, Symbol.f.word)
     == "HOLD AT [?8-15.2]N 015-30.5E\nTHEN STEER 042\n\n"
 }
 
 test "after a lost shift, text is flagged until the next one" {
-  // Symbol 9 is the shift to figures, ahead of the space.
-  expect received_with(9, 0, 0) == "HOLD AT[_ GHMAEKB]N 015-30.5E\nTHEN STEER 042\n\n"
+  // Symbol 9 is the shift to figures ahead of the space, and symbol 19 is the shift back.
+  expect received_with(9, 0, 0) == "HOLD AT[_ ]78-15.2N 015-30.5E\nTHEN STEER 042\n\n"
+  expect received_with(19, 0, 0) == "HOLD AT 78-15.2[_/] 015-30.5E\nTHEN STEER 042\n\n"
+}
+
+test "a position survives static that passes for a letter in place of its shift" {
+  expect received_with(9, Symbol.s.word, 0) == "HOLD ATS 78-15.2N 015-30.5E\nTHEN STEER 042\n\n"
 }
 
 test "a fade of any length, anywhere, never misleads" {
@@ -167,7 +172,7 @@ test "a fade of any length, anywhere, never misleads" {
 
 test "after a long fade it gives up, and then picks the bulletin up again" {
   bits = signal_of(route)
-  printed = received(bits[..500] + List.filled(2000, false) + bits[500..])
+  printed = received(bits[..520] + List.filled(2000, false) + bits[520..])
 
   // The 8 and the dash go to finding the alignment again.
   expect printed == "HOLD AT[ 7{"_".repeat(32)}~]\n\n[~15.2]N 015-30.5E\nTHEN STEER 042\n\n"

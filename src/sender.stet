@@ -65,7 +65,9 @@ fn frame(typed: [Key]) -> List<Symbol> {
     is_separator = key.symbol is :space | :new_line
     needed = if is_separator { typed.get(at + 1)?.shift else Shift.letters } else { key.shift }
     if is_separator or shift != needed { symbols.push(needed.symbol()) }
-    shift = needed
+
+    // A change to figures is sent again after the space, so that no position hangs on one shift.
+    if not is_separator or needed is :letters { shift = needed }
     symbols.push(key.symbol)
   }
 

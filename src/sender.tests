@@ -3,10 +3,10 @@ fn spelled(symbols: [Symbol]) -> Text {
   symbols[calling_size..symbols.size - sign_off.size].map(symbol => symbol.name).join(" ")
 }
 
-test "a shift goes at each change, and ahead of each space" {
+test "a shift goes at each change and ahead of each space, and twice ahead of a number" {
   [bulletin] = compose("to 78N go") else panic("expected one bulletin")
   expect spelled(bulletin)
-    == "start letters t o figures space g h letters n letters space g o letters new_line"
+    == "start letters t o figures space figures g h letters n letters space g o letters new_line"
 }
 
 test "blank lines separate bulletins" {
