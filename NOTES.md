@@ -7,6 +7,9 @@
   makes a valid word. So it's flagged if the signal around that copy was bad, or if it's in a number
   and the other copy is more than one bit off. It then counts as a loss that might have been a
   shift. A shift that arrives that way takes effect, but doesn't end the flagging.
+- **Should every character that was heard only once be flagged?** Outside numbers it isn't, so that
+  a short fade heals without a trace. The price is a rare misspelled word with no mark, when two
+  brief fades hit the two copies of one letter.
 
 ## Rules that must always hold
 1. A fade or a slip doesn't change a position without leaving a mark.
@@ -16,3 +19,18 @@
 5. A clean signal prints just what was sent, whichever bit it starts on.
 6. After a slip, the receiver finds the alignment again by itself.
 7. Decoding takes a few dozen bytes of state, however long the signal is.
+
+## Other rules
+- The receiver aligns on three agreeing pairs of copies, and prints from the third. So a slip or a
+  late start costs a few characters.
+- It keeps its alignment through a fade. After 32 losses or conflicts with no sure character, it
+  ends the bulletin with `~`. If the signal returns, the rest prints as a new one that begins `[~`.
+- A loss in the calling signal prints its marks as a bulletin of their own, since the receiver can't
+  know that it wasn't text.
+- A number includes the character after its last figure, such as a position's N, S, E or W.
+- A slip of a whole number of characters, inside a run of one repeated character, can't be noticed.
+  Nor can a bulletin that's missed altogether, so bulletins should be numbered.
+- Brackets never span a line, and a blank line follows each bulletin.
+- `send` sends nothing if the text has a character that the code lacks, and names its line.
+- `receive` stops at a byte that isn't a bit or white space, after printing what it heard before it.
+- `link` puts up to 200 bits of static before and after the signal, whatever its settings.
