@@ -20,11 +20,20 @@ pub fn Receiver.hear(edit self, bit: Bool) -> Stroke {
   claim never allocates
 
   // Until it misses twice, or hears a sign-off, an aligned receiver reads a pair every 20 bits.
-  claim if old @aligner.countdown is some(left) and old @aligner.misses < 2 {
-    @aligner.countdown == (if left == 1 { 20 } else { left - 1 }) or result is :end
+  claim if old @aligner.countdown is not none and old @aligner.misses < 2 {
+    @is_in_step_with(old self) or result is :end
   }
 
-  claim if @reading(old self) is :sure(_) | :shaky(_) { @aligner.misses <= old @aligner.misses }
+  // Only a loss or a conflict is a miss, and a sure character starts the count again.
+  claim if (old self).is_due() and @reading(old self) is :lost | :conflict {
+    @aligner.misses <= old @aligner.misses + 1
+  } else {
+    @aligner.misses <= old @aligner.misses
+  }
+
+  claim if (old self).is_due() and @reading(old self) is :sure(_) {
+    @aligner.misses == 0 or result is :end
+  }
 
   // A character with one valid copy is printed.
   claim if (old self).is_due() and @lone_copy()?.character(old @teleprinter.shift) is some(heard) {
@@ -38,7 +47,7 @@ pub fn Receiver.hear(edit self, bit: Bool) -> Stroke {
   // Whatever might have hidden a shift starts the flagging, and only a sure shift ends it.
   claim if (old self).is_due() and @reading(old self) is not :sure(_) { @teleprinter.is_flagged }
   claim if result is :flagged(_) | :unseen { @teleprinter.is_flagged }
-  claim if old @aligner.countdown is none and @aligner.countdown is not none {
+  claim if @aligner.countdown is not none and not @is_in_step_with(old self) {
     @teleprinter.is_flagged
   }
 
@@ -99,6 +108,12 @@ pub fn Receiver.finish(edit self, print: fn(Stroke)) {
 
 // Whether the receiver is aligned, and the next bit brings a pair of copies to the merge.
 spec fn Receiver.is_due(self) -> Bool { @aligner.countdown == 1 }
+
+// Whether it has the alignment that it had one bit ago.
+spec fn Receiver.is_in_step_with(self, before: Receiver) -> Bool {
+  before.aligner.countdown is some(left)
+    and @aligner.countdown == (if left == 1 { 20 } else { left - 1 })
+}
 
 // What the merge made of the copies, in the call that started from `before`.
 spec fn Receiver.reading(self, before: Receiver) -> Reading {
