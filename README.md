@@ -66,13 +66,16 @@ Finding the right alignment, recovering after a slip, taking the right words fro
 laying out the page with its brackets, the sender's shifts, the link and the size of the state.
 
 That a fade doesn't silently change a position is tested too, with fades and slips all through a
-bulletin. It can't be certain, since static can imitate both copies. These are measurements on 9.5
-million characters of route bulletins:
+bulletin. It can't be certain, since static can imitate both copies. This is what becomes of 9.5
+million characters of route bulletins, with positions written in four styles:
 
-| Link | Text left unflagged | Errors in unflagged text |
-|-|-|-|
-| the default | 87% | 8, all misspelled words |
-| `--fade-length 150` | 75% | 1, a misspelled word |
-| `--fade-every 300 --fade-length 8` | 81% | 48, mostly misspelled words, and a few in positions |
+| Link | Text left unflagged | Bulletins with an unmarked error | Those with it in a position or a number |
+|-|-|-|-|
+| the default | 88% | 8 | 1 |
+| `--fade-length 150` | 76% | 3 | 0 |
+| `--fade-every 300 --fade-length 8` | 83% | 84 | 12 |
+| `--flip-every 30 --slip-every 0` | 34% | 27 | 7 |
 
-The receiver reads about 100 million bits a second.
+The receiver decodes about 100 million bits a second. To measure all that again, run:
+
+    stet build slow/measure.stet -o tmp/measure && tmp/measure

@@ -1,0 +1,153 @@
+// Repeats the measurements in README.md, and fails if its table is out of date. Each
+// bulletin with an unmarked error in a position goes to standard error.
+
+import io
+import random
+import /src/link { Conditions, Link }
+import /src/page { Page }
+import /src/receiver { Receiver }
+import /src/sender
+
+const readme: Str = embed "../README.md"
+
+const characters_to_send = 9_500_000
+
+const usual = Conditions { fade_every: 1000, fade_length: 30, flip_every: 1000, slip_every: 5000 }
+
+const links: List<(Text, Conditions)> = [
+  ("the default", usual),
+  ("`--fade-length 150`", Conditions { ..usual, fade_length: 150 }),
+  ("`--fade-every 300 --fade-length 8`", Conditions { ..usual, fade_every: 300, fade_length: 8 }),
+  ("`--flip-every 30 --slip-every 0`", Conditions { ..usual, flip_every: 30, slip_every: 0 }),
+]
+
+// Returns a position in one of four styles.
+fn position(edit rng: random.Rng) -> Text {
+  latitude = "{rng.between(60, 89)}-{rng.below(60).zero_pad(2)}.{rng.below(10)}"
+  longitude = "{rng.below(180).zero_pad(3)}-{rng.below(60).zero_pad(2)}.{rng.below(10)}"
+  match rng.below(4) {
+    0 => "{latitude}N {longitude}E"
+    1 => "{latitude} N {longitude} W"
+    2 => "N{latitude} W{longitude}"
+    else => "N {latitude} E {longitude}"
+  }
+}
+
+// Only the positions have capitals, which is how an error is traced to one.
+fn bulletin(edit rng: random.Rng) -> Text {
+  lines: List<Text> = [
+    "ice route bulletin {rng.below(1000)} for polar tern",
+    "proceed to {position(edit rng)}, then steer {rng.below(360).zero_pad(3)}",
+    "lead open from {position(edit rng)} to {position(edit rng)}",
+    "avoid pressure ridge near {position(edit rng)}",
+  ]
+
+  lines.join("\n")
+}
+
+fn signal_of(text: Str) -> List<Bool> {
+  words = sender.compose(text).flat_map(symbols => sender.stagger(symbols))
+  List.filled_by(10 * words.size, at => (words[at / 10] >> (9 - at % 10)) & 1 == 1)
+}
+
+fn carried(bits: [Bool], edit link: Link) -> List<Bool> {
+  var heard = List<Bool>()
+  link.static(bit => heard.push(bit))
+  for sent in bits { link.carry(sent, bit => heard.push(bit)) }
+  link.static(bit => heard.push(bit))
+  heard
+}
+
+fn received(bits: [Bool]) -> Text {
+  var receiver = Receiver.new(), page = Page.new(), out = List<u8>()
+  for bit in bits { page.print(receiver.hear(bit), edit out) }
+  receiver.finish(stroke => page.print(stroke, edit out))
+  out.utf8_lossy()
+}
+
+// The pieces of text that are outside brackets.
+fn believed(printed: Str) -> List<Str> {
+  printed.split('[').map(part => (part.cut(']').1 else part).trim_chars("\n"))
+}
+
+// Returns where in `sent` a reader is first misled, taking each pair of brackets for any text.
+fn first_error(printed: Str, sent: Str) -> Int? {
+  if printed.is_empty() { return none }  // The bulletin was missed altogether.
+
+  // With its ends marked, the first and last pieces can only match there.
+  whole = "^{sent}$"
+  page = "^{printed.trim_chars("\n")}$"
+  var at = 0
+  for piece in believed(page) {
+    rest = whole[at..]
+    var size = piece.size
+    while not rest.contains(piece[..size]) { size -= 1 }
+    at += (rest.find_bytes(piece[..size]) else panic("it was just found")) + size
+    if size < piece.size { return at - 1 }
+  }
+
+  none
+}
+
+test first_error {
+  "7[_]-15[]N\n\n", "78-15N" => none
+  "[~]15N\n\n", "78-15N"     => none
+  "7[_]-15S\n\n", "78-15N"   => 5
+  "8-15N\n\n", "78-15N"      => 0
+  "78-15\n\n", "78-15N"      => 5
+}
+
+// Any number counts, and so does the space on each side of it.
+fn is_in_position(text: Str, at: Int) -> Bool {
+  near = text[max(at - 1, 0)..min(at + 2, text.size)].bytes
+  near.any(character => character is '0'..='9' | 'A'..='Z')
+}
+
+data Tally {
+  sent: Int = 0,
+  unflagged: Int = 0,
+  misleading: Int = 0,
+  in_positions: Int = 0,
+  bits: Int = 0,
+  decoding: Duration = 0s,
+}
+
+fn measure(conditions: Conditions) -> Tally {
+  var rng = random.new(1), link = Link.new(conditions, 2), tally = Tally {}
+  while tally.sent < characters_to_send {
+    text = bulletin(edit rng)
+    heard = carried(signal_of(text), edit link)
+    began = Clock.monotonic()
+    printed = received(heard)
+    tally.decoding += Clock.monotonic() - began
+    tally.bits += heard.size
+    tally.sent += text.size
+    tally.unflagged += believed(printed).sum(piece => piece.size)
+    at = first_error(printed, text.upper_ascii()) else continue
+    tally.misleading += 1
+    if is_in_position(text, at) {
+      tally.in_positions += 1
+      io.print_error("{text.upper_ascii()}\nwas printed as\n{printed}")
+    }
+  }
+
+  tally
+}
+
+fn main() -> u8 {
+  var is_up_to_date = true, bits = 0, decoding = 0s
+  for (name, conditions) in links {
+    tally = measure(conditions)
+    percent = 100 * tally.unflagged / tally.sent
+    row = "| {name} | {percent}% | {tally.misleading} | {tally.in_positions} |"
+    Console.print(row)
+    if not readme.lines().has(row) { is_up_to_date = false }
+    bits += tally.bits
+    decoding += tally.decoding
+  }
+
+  Console.print("Decoded {bits / decoding.micros()} million bits a second.")
+  if is_up_to_date { return 0 }
+  Log.line("README.md's table doesn't have those rows")
+  1
+}
