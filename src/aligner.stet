@@ -15,8 +15,7 @@ pub const period = 2 * code.word_bits
 const streak_needed = 3
 const streak_bits = 2
 
-// Text that repeats every seven symbols also agrees with the copies swapped, so one stray miss
-// mustn't be enough to move.
+// Some text agrees with itself at a wrong alignment, so one stray miss mustn't be enough to move.
 const misses_to_move = 2
 const misses_to_give_up = 32
 
@@ -38,6 +37,8 @@ pub type Aligner {
   pub readonly countdown: Countdown? = none,
   // The losses and conflicts since the last sure reading.
   pub readonly misses: Misses = 0,
+  // The conflicts among those.
+  pub readonly conflicts: Misses = 0,
 }
 
 pub fn Aligner.new() -> Aligner { Aligner {} }
@@ -59,7 +60,7 @@ pub fn Aligner.step(edit self, evidence: Evidence) -> Event {
     return :pair_ready
   }
 
-  if is_convincing and @misses >= misses_to_move { return @align(:slipped) }
+  if is_convincing and @is_failing(bits_ago: period + 1 - left) { return @align(:slipped) }
   if @misses == misses_to_give_up {
     @countdown = none
     return :gave_up
@@ -67,6 +68,15 @@ pub fn Aligner.step(edit self, evidence: Evidence) -> Event {
 
   @countdown = left - 1
   :nothing
+}
+
+// Whether there's reason to leave this alignment, whose last pair was ready that many bits ago, for
+// the one that this bit tests.
+fn Aligner.is_failing(self, bits_ago: Int) -> Bool {
+  // Text that repeats seven symbols later also agrees with the copies swapped. A loss says nothing
+  // for that, since it would leave the same words invalid. A real swap brings conflicts.
+  is_swap = bits_ago == code.word_bits
+  @misses >= misses_to_move and (not is_swap or @conflicts >= misses_to_move)
 }
 
 // Returns the new streak of the alignment that this bit tests.
@@ -85,7 +95,7 @@ fn Aligner.extend_streak(edit self, evidence: Evidence) -> u64 {
 // The evidence runs one symbol ahead of the merge, so the pair that settled it is still to be read.
 fn Aligner.align(edit self, event: Event) -> Event {
   @countdown = period
-  @misses = 0
+  @forget_misses()
   event
 }
 
@@ -97,8 +107,15 @@ pub fn Aligner.note(edit self, reading: Reading) {
 
   match reading {
     :sure(:end) => @countdown = none  // Only static follows a sign-off.
-    :sure(_) => @misses = 0
+    :sure(_) => @forget_misses()
     :shaky(_) => {}
     :conflict | :lost => @misses = min(@misses + 1, misses_to_give_up)
   }
+
+  if reading is :conflict { @conflicts = min(@conflicts + 1, misses_to_give_up) }
+}
+
+fn Aligner.forget_misses(edit self) {
+  @misses = 0
+  @conflicts = 0
 }

@@ -34,6 +34,17 @@ test "it moves to a better alignment only after two misses" {
   var aligner = aligned_at(4)
   aligner.note(:lost)
   aligner.note(:shaky(:a))
+  for _ in 0..5 { expect aligner.round(13, :for_it) == [(4, :pair_ready)] }
+
+  aligner.note(:conflict)
+  expect aligner.round(13, :for_it) == [(4, :pair_ready), (13, :slipped)]
+  expect aligner.round(13, :for_it) == [(13, :pair_ready)]
+}
+
+test "it swaps the copies only after two conflicts" {
+  var aligner = aligned_at(4)
+  so_far: [Reading] = [:conflict, :sure(:a), :lost, :conflict, :lost, :shaky(:a)]
+  for reading in so_far { aligner.note(reading) }
   for _ in 0..5 { expect aligner.round(14, :for_it) == [(4, :pair_ready)] }
 
   aligner.note(:conflict)

@@ -24,6 +24,14 @@ pub fn Receiver.hear(edit self, bit: Bool) -> Stroke {
     @is_in_step_with(old self) or result is :end
   }
 
+  // However many characters are lost, it takes two conflicts to swap the copies.
+  claim if old @aligner.countdown == 11 and @aligner.countdown == 20 { old @aligner.conflicts >= 2 }
+  claim if (old self).is_due() and @copies_disagree() {
+    @aligner.conflicts <= old @aligner.conflicts + 1
+  } else {
+    @aligner.conflicts <= old @aligner.conflicts
+  }
+
   // Only a loss or a conflict is a miss, and a sure character starts the count again.
   claim if (old self).is_due() and @reading(old self) is :lost | :conflict {
     @aligner.misses <= old @aligner.misses + 1
@@ -32,7 +40,7 @@ pub fn Receiver.hear(edit self, bit: Bool) -> Stroke {
   }
 
   claim if (old self).is_due() and @reading(old self) is :sure(_) {
-    @aligner.misses == 0 or result is :end
+    (@aligner.misses == 0 and @aligner.conflicts == 0) or result is :end
   }
 
   // A character with one valid copy is printed.

@@ -114,6 +114,42 @@ test "every character is printed, even if each has lost a copy" (seed: Int) {
   expect without_brackets(received(bits_of(words))) == "{route}\n"
 }
 
+test "two losses don't swap the copies, even where the text repeats seven symbols later" {
+  // The E, the shift and the space after ROUTE are seven symbols on from those after IC.
+  var words = sender.stagger(symbols_of("ICE ROUTE BULLETIN 41 FOR POLAR TERN"))
+  for at in [38, 40, 42, 45, 47, 51, 53] { words[at] = 0 }
+  expect received(bits_of(words)) == "ICE [__UTE] BULLETIN 41 FOR POLAR TERN\n\n"
+}
+
+// Takes a signal with no slip, and returns what it should print, apart from brackets.
+fn surviving_text(symbols: [Symbol], words: [Word]) -> Text {
+  var text = "", shift = code.Shift.letters
+  for at in first_text_symbol..symbols.size - 6 {
+    symbol = symbols[at]
+    if symbol.word != words[2 * at] and symbol.word != words[2 * at + 7] {
+      text.push('_')
+    } else if symbol.character(shift) is some(character) {
+      text.push(character)
+    } else {
+      shift = if symbol is :figures { :figures } else { :letters }
+    }
+  }
+
+  text
+}
+
+test "with no slip, every character that keeps a copy is printed, among any losses" (seed: Int) {
+  var rng = random.new(seed)
+  symbols = symbols_of(each("ICE ROUTE BULLETIN 41 ", "78.15 ", "ABCDEFG").repeat(4))
+  var words = sender.stagger(symbols)
+  for at in first_text_symbol..symbols.size - 6 {
+    if rng.chance(0.4) { words[2 * at] = 0 }
+    if rng.chance(0.4) { words[2 * at + 7] = 0 }
+  }
+
+  expect without_brackets(received(bits_of(words))).trim() == surviving_text(symbols, words).trim()
+}
+
 test "a dropout of 41 bits costs no character, and among letters leaves no trace" {
   text = each(route, "HOLD AT THE ICE EDGE\n")
   clean = signal_of(text)
