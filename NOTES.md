@@ -23,7 +23,8 @@
 ## Other rules
 - The receiver aligns on three agreeing pairs of copies, and prints from the third. So a slip or a
   late start costs a few characters.
-- It takes two conflicts to make it swap first and second copies. Losses never do.
+- It takes two conflicts to make it swap first and second copies. Losses never do. It keeps its
+  word boundaries while two of the last five words are valid.
 - It keeps its alignment through a fade. After 32 losses or conflicts with no sure character, it
   ends the bulletin with `~`. If the signal returns, the rest prints as a new one that begins `[~`.
 - A loss in the calling signal prints its marks as a bulletin of their own, since the receiver can't

@@ -7,7 +7,7 @@
 must not panic
 
 import ./code
-import ./delay_line { Evidence, Reading }
+import ./delay_line { DelayLine, Evidence, Reading }
 
 pub const period = 2 * code.word_bits
 
@@ -18,6 +18,11 @@ const streak_bits = 2
 // Some text agrees with itself at a wrong alignment, so one stray miss mustn't be enough to move.
 const misses_to_move = 2
 const misses_to_give_up = 32
+
+// This many valid words among the last five show that the word boundaries are still right. One
+// wouldn't do, since a receiver that's out of step finds a word in four valid in the calling
+// signal.
+const valid_words_to_stay = 2
 
 type Streaks = u64 where it < 1 << (streak_bits * period)
 type Countdown = u8 where 1 <= it <= period
@@ -43,8 +48,8 @@ pub type Aligner {
 
 pub fn Aligner.new() -> Aligner { Aligner {} }
 
-// Call this for each bit.
-pub fn Aligner.step(edit self, evidence: Evidence) -> Event {
+// Call this for each bit, once it's in the line.
+pub fn Aligner.step(edit self, evidence: Evidence, line: DelayLine) -> Event {
   claim (result is :pair_ready) == (old @countdown == 1)
   claim if result is :pair_ready | :found | :slipped { @countdown == period }
 
@@ -60,7 +65,7 @@ pub fn Aligner.step(edit self, evidence: Evidence) -> Event {
     return :pair_ready
   }
 
-  if is_convincing and @is_failing(bits_ago: period + 1 - left) { return @align(:slipped) }
+  if is_convincing and @is_failing(u8(period + 1 - left), line) { return @align(:slipped) }
   if @misses == misses_to_give_up {
     @countdown = none
     return :gave_up
@@ -72,11 +77,15 @@ pub fn Aligner.step(edit self, evidence: Evidence) -> Event {
 
 // Whether there's reason to leave this alignment, whose last pair was ready that many bits ago, for
 // the one that this bit tests.
-fn Aligner.is_failing(self, bits_ago: Int) -> Bool {
+fn Aligner.is_failing(self, bits_ago: Countdown, line: DelayLine) -> Bool {
+  if @misses < misses_to_move { return false }
+
   // Text that repeats seven symbols later also agrees with the copies swapped. A loss says nothing
   // for that, since it would leave the same words invalid. A real swap brings conflicts.
-  is_swap = bits_ago == code.word_bits
-  @misses >= misses_to_move and (not is_swap or @conflicts >= misses_to_move)
+  if bits_ago == code.word_bits { return @conflicts >= misses_to_move }
+
+  // A run of one character can also agree with itself when it's read out of step.
+  line.valid_words(bits_ago % code.word_bits) < valid_words_to_stay
 }
 
 // Returns the new streak of the alignment that this bit tests.

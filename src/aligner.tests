@@ -3,7 +3,7 @@
 fn Aligner.round(edit self, at: Int, evidence: Evidence) -> List<(Int, Event)> {
   var events = List<(Int, Event)>()
   for bit in 0..period {
-    event = @step(if bit == at { evidence } else { :against })
+    event = @step(if bit == at { evidence } else { :against }, DelayLine.new())
     if event is not :nothing { events.push((bit, event)) }
   }
 

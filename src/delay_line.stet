@@ -19,6 +19,7 @@ const first_age = second_age + slots_apart
 const witnesses_needed = 4
 
 type Half = u64 where it < 1 << half_bits
+type Offset = Int where 0 <= it < word_bits
 type Age = Int where 0 <= it < 2 * half_words
 
 // What the two copies of one symbol add up to.
@@ -51,9 +52,15 @@ spec fn DelayLine.bit(self, age: Int) -> Bool {
   (if age < 60 { @newer >> age } else { @older >> (age - 60) }) & 1 == 1
 }
 
-fn DelayLine.word(self, age: Age) -> Word {
+// The word that ended `age` words and `offset` bits ago. It can't span the two halves.
+fn DelayLine.word(self, age: Age, offset: Offset = 0) -> Word {
+  require offset == 0 or age < half_words - 1
+  claim every place in 0..10 {
+    ((result >> place) & 1 == 1) == @bit(10 * age + offset + place)
+  } by bits
+
   half = if age < half_words { @newer } else { @older }
-  u16((half >> (age % half_words * word_bits)) % (1 << word_bits))
+  u16((half >> (age % half_words * word_bits + offset)) % (1 << word_bits))
 }
 
 pub fn DelayLine.first_copy(self) -> Symbol? { decode(@word(first_age)) }
@@ -100,6 +107,13 @@ fn DelayLine.judge_lone(self, symbol: Symbol, age: Age, is_strict: Bool) -> Read
   neighbors = [age - 2, age - 1, age + 1, age + 2]
   valid = neighbors.count(neighbor => decode(@word(neighbor)) is not none)
   if valid + Int(is_near_miss) >= witnesses_needed { :sure(symbol) } else { :shaky(symbol) }
+}
+
+// Counts the valid words among five in a row, the last of which ended `offset` bits ago.
+pub fn DelayLine.valid_words(self, offset: Offset) -> Int {
+  claim result == range_list(0, 5).count(age => decode(@word(age, offset)) is not none)
+
+  [0, 1, 2, 3, 4].count(age => decode(@word(age, offset)) is not none)
 }
 
 // Compares the pair of words that `merge` will get to in two slots' time.

@@ -52,6 +52,13 @@ test "a strict merge trusts a lone copy only if the other is one bit off" {
   expect merged(word_a, word_a ^ 1, [3, 4], is_strict: true) == :shaky(:a)
 }
 
+test "valid words are counted among the last five, at any offset" {
+  offset = each(0..10)
+  var line = line_of([word_a, word_a, 0, word_b, 0, word_a])
+  for _ in 0..offset { line.push(true) }
+  expect line.valid_words(offset) == 3
+}
+
 test "the evidence for an alignment comes from the newest pair" {
   expect line_of([word_a, 0, 0, 0, 0, 0, 0, word_a]).evidence() == :for_it
   expect line_of([word_a, 0, 0, 0, 0, 0, 0, 0]).evidence() == :neutral

@@ -24,8 +24,22 @@ pub fn Receiver.hear(edit self, bit: Bool) -> Stroke {
     @is_in_step_with(old self) or result is :end
   }
 
-  // However many characters are lost, it takes two conflicts to swap the copies.
-  claim if old @aligner.countdown == 11 and @aligner.countdown == 20 { old @aligner.conflicts >= 2 }
+  // After that, it still takes signs of a slip to move it: two conflicts to swap the copies, or
+  // four invalid words in the last five to move the word boundaries. Else it holds on until 32
+  // misses.
+  claim if old @aligner.countdown is some(left) and not @is_in_step_with(old self) {
+    match result {
+      :flagged('~') => if left == 11 {
+        old @aligner.conflicts >= 2
+      } else {
+        @line.valid_words((21 - left) % 10) <= 1
+      }
+      :cut => old @aligner.misses == 32
+      :end => true
+      else => false
+    }
+  }
+
   claim if (old self).is_due() and @copies_disagree() {
     @aligner.conflicts <= old @aligner.conflicts + 1
   } else {
@@ -88,7 +102,7 @@ pub fn Receiver.hear(edit self, bit: Bool) -> Stroke {
   }
 
   @line.push(bit)
-  match @aligner.step(@line.evidence()) {
+  match @aligner.step(@line.evidence(), @line) {
     :nothing => :nothing
     :pair_ready => {
       // A reader can see that a word is misspelled, but not that a digit is wrong.

@@ -150,6 +150,20 @@ test "with no slip, every character that keeps a copy is printed, among any loss
   expect without_brackets(received(bits_of(words))).trim() == surviving_text(symbols, words).trim()
 }
 
+// Some words make another valid word when they follow themselves and are read out of step.
+test "two losses don't move the word boundaries, even in a run of one character" {
+  symbols = symbols_of("{Char(u8(each(0..26) + 'A'))}".repeat(20))
+  for place in 0..10 {
+    for gap in 1..5 {
+      var words = sender.stagger(symbols)
+      for at in 24..=24 + gap { words[2 * at] ^= 1 << place }
+      for at in [24, 24 + gap] { words[2 * at + 7] ^= 1 << place }
+      expect without_brackets(received(bits_of(words))).trim()
+        == surviving_text(symbols, words).trim()
+    }
+  }
+}
+
 test "a dropout of 41 bits costs no character, and among letters leaves no trace" {
   text = each(route, "HOLD AT THE ICE EDGE\n")
   clean = signal_of(text)
@@ -222,6 +236,12 @@ test "after a slip of any size it leaves a mark, and recovers" {
     printed = received(bits[..at] + bits[if is_dropped { at + size } else { at - size }..])
     expect printed.ends_with("\nTHEN STEER 042\n\n") and is_honest(printed, route)
   }
+}
+
+test "if a sign-off is missed, the next bulletin is still printed whole, whichever bit it starts on" {
+  bits = signal_of(route)
+  printed = received(bits[..bits.size - 120] + List.filled(each(100..120), false) + bits)
+  expect printed.ends_with("~]\n\n{route}\n")
 }
 
 test "a link with every kind of damage doesn't mislead, and most of the text is unflagged" {
