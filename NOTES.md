@@ -19,6 +19,7 @@
 5. A clean signal prints just what was sent, whichever bit it starts on.
 6. After a slip, the receiver finds the alignment again by itself.
 7. Decoding takes a few dozen bytes of state, however long the signal is.
+8. One word of static never makes part of a bulletin look like a whole one.
 
 ## Other rules
 - The receiver aligns on three agreeing pairs of copies, and prints from the third. So a slip or a
@@ -29,6 +30,7 @@
   ends the bulletin with `~`. If the signal returns, the rest prints as a new one that begins `[~`.
 - A loss in the calling signal prints its marks as a bulletin of their own, since the receiver can't
   know that it wasn't text.
+- A sign-off takes two valid end words: both copies of one symbol, or one each of two in a row.
 - A number includes the character after its last figure, such as a position's N, S, E or W.
 - A slip of a whole number of characters, inside a run of one repeated character, can't be noticed.
   Nor can a bulletin that's missed altogether, so bulletins should be numbered.

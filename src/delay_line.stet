@@ -63,8 +63,27 @@ fn DelayLine.word(self, age: Age, offset: Offset = 0) -> Word {
   u16((half >> (age % half_words * word_bits + offset)) % (1 << word_bits))
 }
 
-pub fn DelayLine.first_copy(self) -> Symbol? { decode(@word(first_age)) }
-pub fn DelayLine.second_copy(self) -> Symbol? { decode(@word(second_age)) }
+// The copies of the symbol that's due to be merged, or of one that many symbols after it.
+pub fn DelayLine.first_copy(self, ahead: Int = 0) -> Symbol? {
+  require -1 <= ahead <= 4
+  claim result == decode(@word(9 - 2 * ahead))
+
+  decode(@word(first_age - 2 * ahead))
+}
+
+pub fn DelayLine.second_copy(self, ahead: Int = 0) -> Symbol? {
+  require -1 <= ahead <= 1
+  claim result == decode(@word(2 - 2 * ahead))
+
+  decode(@word(second_age - 2 * ahead))
+}
+
+// Whether the line holds a copy of `symbol`, that many symbols after the one that's due.
+fn DelayLine.shows(self, symbol: Symbol, ahead: Int) -> Bool {
+  require -1 <= ahead <= 4
+
+  @first_copy(ahead) == symbol or (ahead <= 1 and @second_copy(ahead) == symbol)
+}
 
 pub fn DelayLine.differing_bits(self) -> Int { (@word(first_age) ^ @word(second_age)).count_ones() }
 
@@ -100,6 +119,9 @@ pub fn DelayLine.merge(self, is_strict: Bool) -> Reading {
 // can't reveal two brief fades, one on each copy, which is what a strict merge is for.
 fn DelayLine.judge_lone(self, symbol: Symbol, age: Age, is_strict: Bool) -> Reading {
   require age == first_age or age == second_age
+
+  // A false sign-off would pass half a bulletin off as whole. A real one repeats its symbol.
+  if symbol is :end and not @shows(:end, ahead: 1) { return :shaky(symbol) }
 
   is_near_miss = @differing_bits() == 1
   if is_strict and not is_near_miss { return :shaky(symbol) }

@@ -52,6 +52,17 @@ test "a strict merge trusts a lone copy only if the other is one bit off" {
   expect merged(word_a, word_a ^ 1, [3, 4], is_strict: true) == :shaky(:a)
 }
 
+test "a lone end is sure only if the next symbol has an end too" {
+  end = Symbol.end.word
+  var words = List.filled(12, Symbol.x.word)
+  words[2] = end
+  words[9] = each(0, end ^ 1)
+  expect line_of(words).merge(is_strict: false) == :shaky(:end)
+
+  words[each(4, 11)] = end
+  expect line_of(words).merge(is_strict: false) == :sure(:end)
+}
+
 test "valid words are counted among the last five, at any offset" {
   offset = each(0..10)
   var line = line_of([word_a, word_a, 0, word_b, 0, word_a])

@@ -101,6 +101,12 @@ pub fn Receiver.hear(edit self, bit: Bool) -> Stroke {
     @line.differing_bits() <= 1
   }
 
+  // One word can't sign a bulletin off, and two copies that agree always do.
+  claim if result is :end { @ends_heard() >= 2 }
+  claim if (old self).is_due() and @line.first_copy() is :end and @line.second_copy() is :end {
+    result is :end
+  }
+
   @line.push(bit)
   match @aligner.step(@line.evidence(), @line) {
     :nothing => :nothing
@@ -140,6 +146,14 @@ spec fn Receiver.is_in_step_with(self, before: Receiver) -> Bool {
 // What the merge made of the copies, in the call that started from `before`.
 spec fn Receiver.reading(self, before: Receiver) -> Reading {
   @line.merge(before.teleprinter.is_in_number())
+}
+
+// How many copies of the symbol that's due, and of the next one, are the end symbol.
+spec fn Receiver.ends_heard(self) -> Int {
+  Int(@line.first_copy() is :end)
+    + Int(@line.second_copy() is :end)
+    + Int(@line.first_copy(ahead: 1) is :end)
+    + Int(@line.second_copy(ahead: 1) is :end)
 }
 
 spec fn Receiver.lone_copy(self) -> Symbol? {

@@ -35,6 +35,19 @@ fn received_with(at: Int, first: Word, second: Word) -> Text {
   received(bits_of(words))
 }
 
+// Sends `text`, with static that passes for `impostor` in place of one copy of its symbol number
+// `at`. The other copy has its first bit flipped.
+fn received_with_impostor(text: Str, at: Int, impostor: Symbol, is_first: Bool = true) -> Text {
+  var words = sender.stagger(symbols_of(text))
+  first = 2 * (first_text_symbol + at)
+  words[if is_first { first } else { first + 7 }] = impostor.word
+  words[if is_first { first + 7 } else { first }] ^= 1 << 9
+  received(bits_of(words))
+}
+
+// The number of symbols between the start and the sign-off.
+fn text_symbols(text: Str) -> Int { symbols_of(text).size - first_text_symbol - 6 }
+
 fn without_brackets(printed: Str) -> Text { printed.replace("[", "").replace("]", "") }
 
 // Whether a reader who believes all that's outside brackets is right: some text in place of each
@@ -190,6 +203,16 @@ test "two brief fades, one on each copy, can't change a position unmarked" {
   expect received_with(12, Symbol.p.word, 0b01011_01011)
     == "HOLD AT [;8-15.2]N 015-30.5E\nTHEN STEER 042\n\n"
   expect received_with(20, 0, Symbol.s.word) == "HOLD AT 78-15.2[S] 015-30.5E\nTHEN STEER 042\n\n"
+}
+
+test "static that passes for the end symbol doesn't split a bulletin" {
+  text = "HOLD AT 78-15.2N 015-30.5E UNTIL 0600 UTC\n"
+  expect received_with_impostor(text, 36, :end) == "HOLD AT 78-15.2N 015-30.5E [NTIL] 0600 UTC\n\n"
+
+  is_first = each(true, false)
+  for at in 0..text_symbols(text) {
+    expect is_honest(received_with_impostor(text, at, :end, is_first), text)
+  }
 }
 
 test "two valid copies that disagree give a doubt mark" {

@@ -5,7 +5,7 @@ import ./code { Shift, Symbol, Word }
 // How many symbols go ahead of a bulletin, for the receiver to align on.
 const calling_size = 12
 
-// The receiver needs only one of these. The last three get no second copy.
+// The receiver needs only two words of these. The last three get no second copy.
 const sign_off = [Symbol.end; 6]
 
 pub data Unsendable { line_number: Int, character: Char }
