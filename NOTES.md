@@ -31,6 +31,7 @@
 - A loss in the calling signal prints its marks as a bulletin of their own, since the receiver can't
   know that it wasn't text.
 - A sign-off takes two valid end words: both copies of one symbol, or one each of two in a row.
+- A start takes both its copies, or one right after the calling signal.
 - A number includes the character after its last figure, such as a position's N, S, E or W.
 - A slip of a whole number of characters, inside a run of one repeated character, can't be noticed.
   Nor can a bulletin that's missed altogether, so bulletins should be numbered.

@@ -73,7 +73,7 @@ million characters of route bulletins, with positions written in four styles:
 |-|-|-|-|
 | the default | 88% | 8 | 1 |
 | `--fade-length 150` | 76% | 3 | 0 |
-| `--fade-every 300 --fade-length 8` | 83% | 84 | 12 |
+| `--fade-every 300 --fade-length 8` | 83% | 83 | 11 |
 | `--flip-every 30 --slip-every 0` | 34% | 27 | 7 |
 
 The receiver decodes about 100 million bits a second. To measure all that again, run:

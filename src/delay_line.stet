@@ -29,6 +29,9 @@ pub type Reading =
   | conflict       // both are valid, and they differ
   | lost           // neither is valid
 
+// What has led up to a symbol, which decides how far a lone copy of it is trusted.
+pub type Context = calling | words | number
+
 // What a pair of words says about the alignment at which they were read.
 pub type Evidence = for_it | neutral | against
 
@@ -87,8 +90,8 @@ fn DelayLine.shows(self, symbol: Symbol, ahead: Int) -> Bool {
 
 pub fn DelayLine.differing_bits(self) -> Int { (@word(first_age) ^ @word(second_age)).count_ones() }
 
-// A strict merge trusts a lone copy only if the other copy is just one bit away from it.
-pub fn DelayLine.merge(self, is_strict: Bool) -> Reading {
+// In a number, a lone copy is trusted only if the other copy is just one bit away from it.
+pub fn DelayLine.merge(self, context: Context) -> Reading {
   claim match (@first_copy(), @second_copy()) {
     (some(one), some(other)) => if one == other {
       result == :sure(one)
@@ -99,7 +102,7 @@ pub fn DelayLine.merge(self, is_strict: Bool) -> Reading {
     (none, none) => result is :lost
   }
 
-  claim if is_strict and result is :sure(_) { @differing_bits() <= 1 }
+  claim if context is :number and result is :sure(_) { @differing_bits() <= 1 }
 
   // Static that passes for a lone copy isn't trusted, if the fade also spoiled the words between.
   claim if @first_copy() != @second_copy() and every age in 3..9 { decode(@word(age)) is none } {
@@ -108,23 +111,25 @@ pub fn DelayLine.merge(self, is_strict: Bool) -> Reading {
 
   match (@first_copy(), @second_copy()) {
     (some(first), some(second)) => if first == second { :sure(first) } else { :conflict }
-    (some(first), none) => @judge_lone(first, first_age, is_strict)
-    (none, some(second)) => @judge_lone(second, second_age, is_strict)
+    (some(first), none) => @judge_lone(first, first_age, context)
+    (none, some(second)) => @judge_lone(second, second_age, context)
     (none, none) => :lost
   }
 }
 
 // One word of static in 32 is valid, so a lone copy isn't enough by itself. But a fade that reaches
 // both copies spoils the words between them too, and so leaves too few witnesses. The neighbors
-// can't reveal two brief fades, one on each copy, which is what a strict merge is for.
-fn DelayLine.judge_lone(self, symbol: Symbol, age: Age, is_strict: Bool) -> Reading {
+// can't reveal two brief fades, one on each copy, so a number asks for more.
+fn DelayLine.judge_lone(self, symbol: Symbol, age: Age, context: Context) -> Reading {
   require age == first_age or age == second_age
 
-  // A false sign-off would pass half a bulletin off as whole. A real one repeats its symbol.
+  // A false start or end would pass half a bulletin off as whole. A real start follows the calling
+  // signal, and a real sign-off repeats its symbol.
+  if symbol is :start and context is not :calling { return :shaky(symbol) }
   if symbol is :end and not @shows(:end, ahead: 1) { return :shaky(symbol) }
 
   is_near_miss = @differing_bits() == 1
-  if is_strict and not is_near_miss { return :shaky(symbol) }
+  if context is :number and not is_near_miss { return :shaky(symbol) }
 
   neighbors = [age - 2, age - 1, age + 1, age + 2]
   valid = neighbors.count(neighbor => decode(@word(neighbor)) is not none)

@@ -9,12 +9,12 @@ fn line_of(words: [Word]) -> DelayLine {
 }
 
 // Merges two copies that arrive among valid words, apart from those at `spoiled`.
-fn merged(first: Word, second: Word, spoiled: [Int] = [], is_strict: Bool = false) -> Reading {
+fn merged(first: Word, second: Word, spoiled: [Int] = [], context: Context = :words) -> Reading {
   var words = List.filled(12, Symbol.x.word)
   words[2] = first
   words[9] = second
   for at in spoiled { words[at] = 0 }
-  line_of(words).merge(is_strict)
+  line_of(words).merge(context)
 }
 
 const word_a = Symbol.a.word
@@ -45,11 +45,18 @@ test "a copy that's one bit off makes up for one bad neighbor, but not for two" 
   expect merged(word_a, word_a ^ 1, [3, 4]) == :shaky(:a)
 }
 
-test "a strict merge trusts a lone copy only if the other is one bit off" {
-  expect merged(word_a, word_a, is_strict: true) == :sure(:a)
-  expect merged(word_a ^ 1, word_a, is_strict: true) == :sure(:a)
-  expect merged(word_a ^ 3, word_a, is_strict: true) == :shaky(:a)
-  expect merged(word_a, word_a ^ 1, [3, 4], is_strict: true) == :shaky(:a)
+test "in a number, a lone copy is trusted only if the other is one bit off" {
+  expect merged(word_a, word_a, context: :number) == :sure(:a)
+  expect merged(word_a ^ 1, word_a, context: :number) == :sure(:a)
+  expect merged(word_a ^ 3, word_a, context: :number) == :shaky(:a)
+  expect merged(word_a, word_a ^ 1, [3, 4], context: :number) == :shaky(:a)
+}
+
+test "a lone start is sure only after the calling signal" {
+  start = Symbol.start.word
+  other = each(0, start ^ 1)
+  expect merged(start, other, context: :calling) == :sure(:start)
+  expect merged(start, other, context: each(:words, :number)) == :shaky(:start)
 }
 
 test "a lone end is sure only if the next symbol has an end too" {
@@ -57,10 +64,10 @@ test "a lone end is sure only if the next symbol has an end too" {
   var words = List.filled(12, Symbol.x.word)
   words[2] = end
   words[9] = each(0, end ^ 1)
-  expect line_of(words).merge(is_strict: false) == :shaky(:end)
+  expect line_of(words).merge(:words) == :shaky(:end)
 
   words[each(4, 11)] = end
-  expect line_of(words).merge(is_strict: false) == :sure(:end)
+  expect line_of(words).merge(:words) == :sure(:end)
 }
 
 test "valid words are counted among the last five, at any offset" {

@@ -107,12 +107,31 @@ pub fn Receiver.hear(edit self, bit: Bool) -> Stroke {
     result is :end
   }
 
+  // Nor can one word start a bulletin, except right after the two shifts that end a calling signal.
+  claim if (old self).is_due() and @line.first_copy() is :start and @line.second_copy() is :start {
+    result is :start
+  } else {
+    if result is :start {
+      old @teleprinter.before_latest is :figures and old @teleprinter.latest is :letters
+    }
+  }
+
+  claim if (old self).is_due() {
+    @teleprinter.before_latest == old @teleprinter.latest
+      and (@teleprinter.latest is none
+        or @teleprinter.latest == @line.first_copy()
+        or @teleprinter.latest == @line.second_copy())
+  } else {
+    @teleprinter.before_latest == old @teleprinter.before_latest
+      and @teleprinter.latest == old @teleprinter.latest
+  }
+
   @line.push(bit)
   match @aligner.step(@line.evidence(), @line) {
     :nothing => :nothing
     :pair_ready => {
       // A reader can see that a word is misspelled, but not that a digit is wrong.
-      reading = @line.merge(is_strict: @teleprinter.is_in_number())
+      reading = @line.merge(@teleprinter.context())
       @aligner.note(reading)
       @teleprinter.strike(reading)
     }
@@ -145,7 +164,7 @@ spec fn Receiver.is_in_step_with(self, before: Receiver) -> Bool {
 
 // What the merge made of the copies, in the call that started from `before`.
 spec fn Receiver.reading(self, before: Receiver) -> Reading {
-  @line.merge(before.teleprinter.is_in_number())
+  @line.merge(before.teleprinter.context())
 }
 
 // How many copies of the symbol that's due, and of the next one, are the end symbol.

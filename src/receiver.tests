@@ -205,13 +205,16 @@ test "two brief fades, one on each copy, can't change a position unmarked" {
   expect received_with(20, 0, Symbol.s.word) == "HOLD AT 78-15.2[S] 015-30.5E\nTHEN STEER 042\n\n"
 }
 
-test "static that passes for the end symbol doesn't split a bulletin" {
+test "static that passes for a start or an end doesn't split a bulletin" {
+  impostor = each(Symbol.start, Symbol.end)
   text = "HOLD AT 78-15.2N 015-30.5E UNTIL 0600 UTC\n"
-  expect received_with_impostor(text, 36, :end) == "HOLD AT 78-15.2N 015-30.5E [NTIL] 0600 UTC\n\n"
+  expect received_with_impostor(text, 36, impostor)
+    == "HOLD AT 78-15.2N 015-30.5E [NTIL] 0600 UTC\n\n"
 
   is_first = each(true, false)
   for at in 0..text_symbols(text) {
-    expect is_honest(received_with_impostor(text, at, :end, is_first), text)
+    printed = received_with_impostor(text, at, impostor, is_first)
+    expect is_honest(printed, text) and printed.count("\n\n") == 1
   }
 }
 
