@@ -88,7 +88,11 @@ fn DelayLine.shows(self, symbol: Symbol, ahead: Int) -> Bool {
   @first_copy(ahead) == symbol or (ahead <= 1 and @second_copy(ahead) == symbol)
 }
 
-pub fn DelayLine.differing_bits(self) -> Int { (@word(first_age) ^ @word(second_age)).count_ones() }
+pub fn DelayLine.differing_bits(self) -> Int {
+  claim result == (@word(9) ^ @word(2)).count_ones()
+
+  (@word(first_age) ^ @word(second_age)).count_ones()
+}
 
 // In a number, a lone copy is trusted only if the other copy is just one bit away from it.
 pub fn DelayLine.merge(self, context: Context) -> Reading {

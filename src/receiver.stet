@@ -10,7 +10,15 @@ import ./teleprinter { Stroke, Teleprinter, gap_mark }
 // After this much silence, every first copy that was heard has reached the merge.
 const draining_bits = (code.slots_apart + 2) * code.word_bits
 
-pub type Receiver { line: DelayLine, aligner: Aligner, teleprinter: Teleprinter }
+pub type Receiver {
+  line: DelayLine,
+  aligner: Aligner,
+  teleprinter: Teleprinter,
+  // Every character so far, flagged or not, without the marks. Only the proofs keep this.
+  text: ProofOnly<List<u8>> = proof_only([]),
+}
+  claim if ends_in_number(@text) { @teleprinter.place is not :outside_number }
+  claim if ends_in_number(@text) and @teleprinter.place is :in_suffix { ends_in_letter(@text) }
 
 pub fn Receiver.new() -> Receiver {
   Receiver { line: DelayLine.new(), aligner: Aligner.new(), teleprinter: Teleprinter.new() }
@@ -95,9 +103,14 @@ pub fn Receiver.hear(edit self, bit: Bool) -> Stroke {
     @reading(old self) == :sure(@teleprinter.shift.symbol())
   }
 
-  // An unflagged figure was heard twice, with at most one bit of difference.
-  claim if result is :plain(_)
-      and (@teleprinter.shift is :figures or (old self).teleprinter.is_in_number()) {
+  // An unflagged figure was heard twice, with at most one bit of difference. So was all that
+  // follows it, to the end of the next word of letters, shifts included.
+  claim @text == old @text + characters(result)
+  claim if result is :plain(printed) and (is_figure(printed) or ends_in_number(old @text)) {
+    @line.differing_bits() <= 1
+  }
+
+  claim if (old self).is_due() and ends_in_number(old @text) and not @teleprinter.is_flagged {
     @line.differing_bits() <= 1
   }
 
@@ -133,7 +146,9 @@ pub fn Receiver.hear(edit self, bit: Bool) -> Stroke {
       // A reader can see that a word is misspelled, but not that a digit is wrong.
       reading = @line.merge(@teleprinter.context())
       @aligner.note(reading)
-      @teleprinter.strike(reading)
+      stroke = @teleprinter.strike(reading)
+      @text = proof_only(@text + characters(stroke))
+      stroke
     }
     :found => {
       @teleprinter.lose_track()
@@ -165,6 +180,27 @@ spec fn Receiver.is_in_step_with(self, before: Receiver) -> Bool {
 // What the merge made of the copies, in the call that started from `before`.
 spec fn Receiver.reading(self, before: Receiver) -> Reading {
   @line.merge(before.teleprinter.context())
+}
+
+// What a stroke prints, unless that's a mark.
+spec fn characters(stroke: Stroke) -> [u8] {
+  match stroke {
+    :plain(character) | :flagged(character) if character is not '?' | '_' | '~' => [character]
+    else => []
+  }
+}
+
+// Punctuation counts, since it's in the figures shift.
+spec fn is_figure(character: u8) -> Bool { character is not 'A'..='Z' | ' ' | '\n' }
+
+spec fn ends_in_letter(text: [u8]) -> Bool { text.last() is some('A'..='Z') }
+
+// Whether the last line has a figure, and after it only spaces and then letters, if anything.
+spec fn ends_in_number(text: [u8]) -> Bool {
+  last = text.last() else return false
+  before = text[..text.size - 1]
+  if last == '\n' or (last == ' ' and ends_in_letter(before)) { return false }
+  is_figure(last) or ends_in_number(before)
 }
 
 // How many copies of the symbol that's due, and of the next one, are the end symbol.

@@ -205,6 +205,24 @@ test "two brief fades, one on each copy, can't change a position unmarked" {
   expect received_with(20, 0, Symbol.s.word) == "HOLD AT 78-15.2[S] 015-30.5E\nTHEN STEER 042\n\n"
 }
 
+test "a compass letter that stands apart from its number can't change unmarked" {
+  expect received_with_impostor("HOLD AT 78-15.2 N 015-30.5 E", 21, :s)
+    == "HOLD AT 78-15.2 [S] 015-30.5 E\n\n"
+}
+
+test "one word of static can't change a position unmarked, however it's written" {
+  position = each("8.2N 5E", "8.2 N 5 E", "8  N", "8.2 NORTH")
+  text = "HEAD {position} ON\n"
+  is_first = each(true, false)
+
+  // From the space after HEAD to the one before ON.
+  for at in 6..text_symbols(text) - 4 {
+    for impostor in Symbol.all {
+      expect is_honest(received_with_impostor(text, at, impostor, is_first), text)
+    }
+  }
+}
+
 test "static that passes for a start or an end doesn't split a bulletin" {
   impostor = each(Symbol.start, Symbol.end)
   text = "HOLD AT 78-15.2N 015-30.5E UNTIL 0600 UTC\n"

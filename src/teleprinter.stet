@@ -24,10 +24,14 @@ pub type Stroke =
   | end     // it ends
   | cut     // the signal is gone
 
+// A number takes in the word after its last figure, which in a position is the N, S, E or W, and
+// the space that ends that word.
+pub type Place = outside_number | after_figure | in_suffix
+
 pub type Teleprinter {
   pub readonly shift: Shift = :letters,
   pub readonly is_flagged: Bool = true,
-  follows_figure: Bool = false,
+  pub readonly place: Place = :outside_number,
   // The last two symbols, with none for a loss or a conflict.
   pub readonly latest: Symbol? = none,
   pub readonly before_latest: Symbol? = none,
@@ -35,14 +39,20 @@ pub type Teleprinter {
 
 pub fn Teleprinter.new() -> Teleprinter { Teleprinter {} }
 
-// A number takes in the character after its last figure, which in a position is the N, S, E or W.
-pub fn Teleprinter.is_in_number(self) -> Bool { @shift is :figures or @follows_figure }
-
 pub fn Teleprinter.context(self) -> Context {
-  if @is_in_number() { return :number }
+  if @shift is :figures or @place is not :outside_number { return :number }
 
   // Text never has these two shifts side by side.
   if @before_latest is :figures and @latest is :letters { :calling } else { :words }
+}
+
+table place_after(printed: Symbol, shift: Shift, place: Place) -> Place {
+  _         | :figures | _               => :after_figure
+  :new_line | _        | _               => :outside_number
+  :space    | _        | :after_figure   => :after_figure
+  :space    | _        | _               => :outside_number
+  _         | _        | :outside_number => :outside_number
+  _         | _        | _               => :in_suffix
 }
 
 // Call this when symbols may have gone by unread, since any of them could have been a shift.
@@ -64,7 +74,7 @@ pub fn Teleprinter.strike(edit self, reading: Reading) -> Stroke {
   if symbol is :letters { @shift = :letters }
   if symbol is :figures { @shift = :figures }
   if symbol.character(@shift) is some(character) {
-    @follows_figure = @shift is :figures
+    @place = place_after(symbol, @shift, @place)
     return if @is_flagged { :flagged(character) } else { :plain(character) }
   }
 
