@@ -20,6 +20,8 @@ Unsendable is Shown {
 // the same in both shifts.
 data Key { symbol: Symbol, shift: Shift }
 
+fn Key.is_separator(self) -> Bool { @symbol is :space | :new_line }
+
 const keys: Map<Char, Key> = index_by_character()
 
 fn index_by_character() -> Map<Char, Key> {
@@ -62,11 +64,17 @@ fn frame(typed: [Key]) -> List<Symbol> {
   var symbols = List.filled_by(calling_size, calling_symbol), shift: Shift? = none
   symbols.push(:start)
   for at, key in typed {
-    is_separator = key.symbol is :space | :new_line
+    is_separator = key.is_separator()
     needed = if is_separator { typed.get(at + 1)?.shift else Shift.letters } else { key.shift }
     if is_separator or shift != needed { symbols.push(needed.symbol()) }
 
-    // A change to figures is sent again after the space, so that no position hangs on one shift.
+    // A change to figures is sent twice, so that no position hangs on one shift. If there's a
+    // space, one goes on each side of it.
+    follows_separator = at > 0 and typed[at - 1].is_separator()
+    if key.shift is :figures and shift != needed and not follows_separator {
+      symbols.push(:figures)
+    }
+
     if not is_separator or needed is :letters { shift = needed }
     symbols.push(key.symbol)
   }
