@@ -71,10 +71,10 @@ million characters of route bulletins, with positions written in four styles:
 
 | Link | Text left unflagged | Bulletins with an unmarked error | Those with it in a position or a number |
 |-|-|-|-|
-| the default | 87% | 4 | 0 |
-| `--fade-length 150` | 75% | 2 | 0 |
-| `--fade-every 300 --fade-length 8` | 82% | 72 | 9 |
-| `--flip-every 30 --slip-every 0` | 34% | 21 | 4 |
+| the default | 87% | 3 | 0 |
+| `--fade-length 150` | 75% | 1 | 0 |
+| `--fade-every 300 --fade-length 8` | 81% | 54 | 5 |
+| `--flip-every 30 --slip-every 0` | 34% | 15 | 2 |
 
 The receiver decodes about 100 million bits a second. To measure all that again, run:
 

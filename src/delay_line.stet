@@ -123,7 +123,7 @@ pub fn DelayLine.merge(self, context: Context) -> Reading {
 
 // One word of static in 32 is valid, so a lone copy isn't enough by itself. But a fade that reaches
 // both copies spoils the words between them too, and so leaves too few witnesses. The neighbors
-// can't reveal two brief fades, one on each copy, so a number asks for more.
+// can't reveal two brief fades, one on each copy, so a position asks for more.
 fn DelayLine.judge_lone(self, symbol: Symbol, age: Age, context: Context) -> Reading {
   require age == first_age or age == second_age
 
@@ -133,11 +133,22 @@ fn DelayLine.judge_lone(self, symbol: Symbol, age: Age, context: Context) -> Rea
   if symbol is :end and not @shows(:end, ahead: 1) { return :shaky(symbol) }
 
   is_near_miss = @differing_bits() == 1
-  if context is :number and not is_near_miss { return :shaky(symbol) }
+  if not is_near_miss and (context is :number or @may_be_in_position(symbol)) {
+    return :shaky(symbol)
+  }
 
   neighbors = [age - 2, age - 1, age + 1, age + 2]
   valid = neighbors.count(neighbor => decode(@word(neighbor)) is not none)
   if valid + Int(is_near_miss) >= witnesses_needed { :sure(symbol) } else { :shaky(symbol) }
+}
+
+// A reader can see that a word is misspelled, but not that the N of N78 or of 15 MIN N is wrong.
+fn DelayLine.may_be_in_position(self, symbol: Symbol) -> Bool {
+  if symbol is :start | :end { return false }
+
+  leads_to_number = [0, 1, 2, 3, 4].any(ahead => @shows(:figures, ahead))
+  begins_word = @shows(:space, ahead: -1) or @shows(:new_line, ahead: -1)
+  leads_to_number or (begins_word and @shows(:letters, ahead: 1))
 }
 
 // Counts the valid words among five in a row, the last of which ended `offset` bits ago.

@@ -114,6 +114,16 @@ pub fn Receiver.hear(edit self, bit: Bool) -> Stroke {
     @line.differing_bits() <= 1
   }
 
+  // The same goes for a shift to figures, for what comes up to four symbols ahead of one, and for a
+  // word of one letter, which is between a space and the shift that ends every word.
+  claim if (old self).is_due() and not @teleprinter.is_flagged and result is not :start | :end {
+    precedes_figures = any ahead in 0..=4 { @has_copy(:figures, ahead) }
+    follows_space = @has_copy(:space, -1) or @has_copy(:new_line, -1)
+    if precedes_figures or (follows_space and @has_copy(:letters, 1)) {
+      @line.differing_bits() <= 1
+    }
+  }
+
   // One word can't sign a bulletin off, and two copies that agree always do.
   claim if result is :end { @ends_heard() >= 2 }
   claim if (old self).is_due() and @line.first_copy() is :end and @line.second_copy() is :end {
@@ -143,7 +153,6 @@ pub fn Receiver.hear(edit self, bit: Bool) -> Stroke {
   match @aligner.step(@line.evidence(), @line) {
     :nothing => :nothing
     :pair_ready => {
-      // A reader can see that a word is misspelled, but not that a digit is wrong.
       reading = @line.merge(@teleprinter.context())
       @aligner.note(reading)
       stroke = @teleprinter.strike(reading)
@@ -201,6 +210,12 @@ spec fn ends_in_number(text: [u8]) -> Bool {
   before = text[..text.size - 1]
   if last == '\n' or (last == ' ' and ends_in_letter(before)) { return false }
   is_figure(last) or ends_in_number(before)
+}
+
+// Whether a copy of `symbol` has been heard, that many symbols after the one that's due.
+spec fn Receiver.has_copy(self, symbol: Symbol, ahead: Int) -> Bool {
+  (-1 <= ahead <= 4 and @line.first_copy(ahead) == symbol)
+    or (-1 <= ahead <= 1 and @line.second_copy(ahead) == symbol)
 }
 
 // How many copies of the symbol that's due, and of the next one, are the end symbol.

@@ -208,19 +208,38 @@ test "two brief fades, one on each copy, can't change a position unmarked" {
 test "a compass letter that stands apart from its number can't change unmarked" {
   expect received_with_impostor("HOLD AT 78-15.2 N 015-30.5 E", 21, :s)
     == "HOLD AT 78-15.2 [S] 015-30.5 E\n\n"
+  expect received_with_impostor("HOLD AT N78-15.2", 11, :s) == "HOLD AT [S]78-15.2\n\n"
+  expect received_with_impostor("15 MIN N OF IT", 11, :s) == "15 MIN [S] OF IT\n\n"
 }
 
 test "one word of static can't change a position unmarked, however it's written" {
-  position = each("8.2N 5E", "8.2 N 5 E", "8  N", "8.2 NORTH")
+  position =
+    each("8.2N 5E", "8.2 N 5 E", "8  N", "8.2 NORTH", "N8.2 E5", "N 8 E 5", "8N5E", "8, NE")
   text = "HEAD {position} ON\n"
   is_first = each(true, false)
 
-  // From the space after HEAD to the one before ON.
-  for at in 6..text_symbols(text) - 4 {
+  // From the shift after HEAD to the space before ON.
+  for at in 5..text_symbols(text) - 4 {
     for impostor in Symbol.all {
       expect is_honest(received_with_impostor(text, at, impostor, is_first), text)
     }
   }
+}
+
+test "one word of static can't change a position that begins a bulletin" {
+  text = each("8.2N\n", "N8.2\n", "N 8.2\n")
+  is_first = each(true, false)
+  for at in 0..text_symbols(text) {
+    for impostor in Symbol.all {
+      expect is_honest(received_with_impostor(text, at, impostor, is_first), text)
+    }
+  }
+}
+
+test "one word of static can't change a compass letter that's far from any figure" {
+  text = each("15 MIN N OF ICE\n", "15 MIN\nN\nOF ICE\n")
+  impostor = each(Symbol.all)
+  expect is_honest(received_with_impostor(text, 11, impostor, each(true, false)), text)
 }
 
 test "static that passes for a start or an end doesn't split a bulletin" {
@@ -250,7 +269,7 @@ test "after a lost shift, text is flagged until the next one" {
 }
 
 test "a position survives static that passes for a letter in place of its shift" {
-  expect received_with(9, Symbol.s.word, 0) == "HOLD ATS 78-15.2N 015-30.5E\nTHEN STEER 042\n\n"
+  expect received_with(9, Symbol.s.word, 0) == "HOLD AT[S ]78-15.2N 015-30.5E\nTHEN STEER 042\n\n"
 }
 
 test "a fade of any length, anywhere, never misleads" {
