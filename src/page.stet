@@ -3,19 +3,66 @@
 
 must only panic explicitly
 
-import ./teleprinter { Stroke, gap_mark }
+import ./teleprinter { Flagged, Stroke, gap_mark }
 
 pub type Page {
-  in_bulletin: Bool = false,
+  pub readonly in_bulletin: Bool = false,
   in_line: Bool = false,
   in_brackets: Bool = false,
   pub readonly has_bulletin: Bool = false,
   pub readonly has_doubt: Bool = false,
+  // All that it has printed. Only the proofs keep this.
+  pub readonly text: ProofOnly<List<u8>> = proof_only([]),
+}
+  claim @in_brackets == ends_in_brackets(@text)
+  claim @has_doubt == has_mark(@text)
+  claim if @in_brackets { @has_doubt and @in_bulletin }
+
+pub spec fn has_mark(text: [u8]) -> Bool {
+  text.any(character => character is '[' | ']' | '?' | '_' | '~')
+}
+
+// What it has printed since it was in that state.
+pub spec fn Page.since(self, before: Page) -> [u8] { @text[min(before.text.size, @text.size)..] }
+
+// Whether a bracket has been opened, and not closed again.
+spec fn ends_in_brackets(text: [u8]) -> Bool {
+  last = text.last() else return false
+  last == '[' or (last != ']' and ends_in_brackets(text[..text.size - 1]))
 }
 
 pub fn Page.new() -> Page { Page {} }
 
 pub fn Page.print(edit self, stroke: Stroke, edit out: List<u8>) {
+  claim @text == old @text + @since(old self) and out == old out + @since(old self)
+
+  // A character is printed, and is in brackets just if it's flagged.
+  claim match stroke {
+    :plain(character) => @since(old self).last() == character and not ends_in_brackets(@text)
+    :flagged('\n') => @since(old self).ends_with("]\n")
+    :flagged(character) => @since(old self).last() == character and ends_in_brackets(@text)
+    :unseen => ends_in_brackets(@text) == old @in_bulletin
+    :nothing => @since(old self).is_empty()
+    :start | :end | :cut => not ends_in_brackets(@text)
+  }
+
+  // Apart from that character, it only prints brackets, gap marks and line ends.
+  claim @since(old self).count(character => character is not '[' | ']' | '~' | '\n')
+    <= Int(stroke is :plain(_) | :flagged(_))
+
+  // A bulletin begins with a start or a gap mark, and ends with a sign-off or a gap mark.
+  claim @in_bulletin == match stroke {
+    :start | :plain(_) | :flagged(_) => true
+    :end | :cut => false
+    :nothing | :unseen => old @in_bulletin
+  }
+
+  claim if not old @in_bulletin and stroke is :plain(_) | :flagged(_) {
+    @since(old self).starts_with("[~")
+  }
+
+  claim if old @in_bulletin and stroke is :start | :cut { @since(old self).ends_with("~]\n\n") }
+
   match stroke {
     :nothing => {}
     :plain(character) => @put(character, is_flagged: false, edit out)
@@ -32,25 +79,40 @@ pub fn Page.print(edit self, stroke: Stroke, edit out: List<u8>) {
   }
 }
 
-fn Page.put(edit self, character: u8, is_flagged: Bool, edit out: List<u8>) {
+fn Page.put(edit self, character: Flagged, is_flagged: Bool, edit out: List<u8>) {
+  proved require if character is '?' | '_' | '~' { is_flagged }
+
   if not @in_bulletin {  // Its start was missed, and maybe some text too.
     @open()
     @set_brackets(true, edit out)
-    if character != gap_mark { out.push(gap_mark) }
+    if character != gap_mark { @write(gap_mark, edit out) }
   }
 
   @set_brackets(is_flagged, edit out)
   if character == '\n' { @set_brackets(false, edit out) }
+  @write(character, edit out)
+}
+
+// All output goes through here, so that the page's state follows from what it has printed.
+fn Page.write(edit self, character: u8, edit out: List<u8>) {
+  proved require if character is '?' | '_' | '~' { @in_brackets }
+  proved require if character is '[' { @in_bulletin }
+
   out.push(character)
+  @text = proof_only(@text + [character])
   @in_line = character != '\n'
+  if character is '[' | ']' {
+    @in_brackets = character == '['
+    @has_doubt = true
+  }
 }
 
 fn Page.set_brackets(edit self, is_wanted: Bool, edit out: List<u8>) {
-  if is_wanted == @in_brackets { return }
-  out.push(if is_wanted { '[' } else { ']' })
-  @in_brackets = is_wanted
-  @in_line = true
-  @has_doubt = true
+  proved require @in_bulletin
+
+  if is_wanted != @in_brackets {
+    @write(if is_wanted { '[' } else { ']' }, edit out)
+  }
 }
 
 fn Page.open(edit self) {
@@ -67,7 +129,7 @@ fn Page.cut(edit self, edit out: List<u8>) {
 fn Page.close(edit self, edit out: List<u8>) {
   if not @in_bulletin { return }
   @set_brackets(false, edit out)
-  out.extend(if @in_line { "\n\n" } else { "\n" })
-  @in_line = false
+  if @in_line { @write('\n', edit out) }
+  @write('\n', edit out)
   @in_bulletin = false
 }

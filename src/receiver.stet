@@ -194,7 +194,8 @@ spec fn Receiver.reading(self, before: Receiver) -> Reading {
 // What a stroke prints, unless that's a mark.
 spec fn characters(stroke: Stroke) -> [u8] {
   match stroke {
-    :plain(character) | :flagged(character) if character is not '?' | '_' | '~' => [character]
+    :plain(character) => [character]
+    :flagged(character) if character is not '?' | '_' | '~' => [character]
     else => []
   }
 }

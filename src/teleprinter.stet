@@ -14,11 +14,15 @@ claim every symbol: Symbol, shift: Shift {
   if symbol.character(shift) is some(character) { character is not '?' | '_' | '~' | '[' | ']' }
 }
 
+// Only the page prints brackets, and a mark is always flagged.
+pub type Flagged = u8 where it != '[' and it != ']'
+pub type Plain = Flagged where it != conflict_mark and it != lost_mark and it != gap_mark
+
 // What to put on the page.
 pub type Stroke =
   | nothing
-  | plain(u8)
-  | flagged(u8)
+  | plain(Plain)
+  | flagged(Flagged)
   | unseen  // a doubtful symbol that prints nothing, but may have taken a character's place
   | start   // a bulletin begins
   | end     // it ends
