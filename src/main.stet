@@ -4,7 +4,7 @@ import cli
 import io
 import system
 import ./link { Conditions, Link }
-import ./page { Page }
+import ./page { Page, has_mark }
 import ./receiver { Receiver }
 import ./sender
 import ./signal
@@ -57,25 +57,17 @@ fn send(take input: io.Reader) -> u8 {
   0
 }
 
-// Passes on each bit of a signal, and writes what `visit` adds to `out` before it waits for more.
-inline fn stream_bits(take input: io.Reader, edit out: List<u8>, visit: fn(Bool, edit List<u8>)) {
-  var offset: Size = 0
+fn simulate_link(take input: io.Reader, options: LinkOptions) -> u8 {
+  LinkOptions { seed, fade_every, fade_length, flip_every, slip_every, .. } = options
+  var link = Link.new(Conditions { fade_every, fade_length, flip_every, slip_every }, seed)
+  var writer = signal.Writer.new(), out = List<u8>(), offset: Size = 0
+  link.static(heard => writer.add_bit(heard, edit out))
   for piece in take input {
-    signal.each_bit(piece, offset, bit => visit(bit, edit out))
+    signal.each_bit(piece, offset, bit => link.carry(bit, heard => writer.add_bit(heard, edit out)))
     offset += piece.size
     io.with_stdout(add => add(out))
     out.clear()
   }
-}
-
-fn simulate_link(take input: io.Reader, options: LinkOptions) -> u8 {
-  LinkOptions { seed, fade_every, fade_length, flip_every, slip_every, .. } = options
-  var link = Link.new(Conditions { fade_every, fade_length, flip_every, slip_every }, seed)
-  var writer = signal.Writer.new(), out = List<u8>()
-  link.static(heard => writer.add_bit(heard, edit out))
-  stream_bits(input, edit out, (bit, edit bits) => {
-    link.carry(bit, heard => writer.add_bit(heard, edit bits))
-  })
 
   link.static(heard => writer.add_bit(heard, edit out))
   writer.finish(edit out)
@@ -83,17 +75,47 @@ fn simulate_link(take input: io.Reader, options: LinkOptions) -> u8 {
   0
 }
 
+// Prints what each piece of a signal holds before it waits for more. If it fails, `out` has the
+// text that it hasn't written.
+fn listen(take input: io.Reader, edit receiver: Receiver, edit page: Page, edit out: List<u8>) {
+  proved require out.is_empty() and page.text.is_empty()
+  claim if succeeds { io.printed() == page.text and out.is_empty() }
+
+  var offset: Size = 0
+  for piece in take input {
+    invariant io.printed() == page.text and out.is_empty()
+
+    spec written = page.text
+    signal.each_bit(piece, offset, bit => {
+      invariant written + out == page.text
+
+      page.print(receiver.hear(bit), edit out)
+    })
+
+    offset += piece.size
+    io.with_stdout(add => add(out))
+    out.clear()
+  }
+}
+
 fn receive(take input: io.Reader) -> u8 {
+  // Unless the input or the output failed, it exits with 1 if it printed a mark or nothing at all.
+  claim if succeeds and result != 2 {
+    io.printed() is some(text) and result == Int(has_mark(text) or text.is_empty())
+  }
+
   var receiver = Receiver.new(), page = Page.new(), out = List<u8>(), problem: Text? = none
-  stream_bits(
-    input,
-    edit out,
-    (bit, edit text) => page.print(receiver.hear(bit), edit text),
-  ) catch e {
+  listen(input, edit receiver, edit page, edit out) catch e {
     problem = "{e}"  // What was heard up to here is still worth printing.
   }
 
-  receiver.finish(stroke => page.print(stroke, edit out))
+  spec written = page.text
+  receiver.finish(stroke => {
+    invariant problem is not none or written + out == page.text
+
+    page.print(stroke, edit out)
+  })
+
   io.with_stdout(add => add(out))
   if problem is some(message) { return report(bad_input, message) }
   if not page.has_bulletin { return report(doubtful, "no bulletin was heard") }

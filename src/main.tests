@@ -58,6 +58,15 @@ test "receive stops at a byte that isn't a bit, and prints what came before" wit
   })
 }
 
+test "a bad byte is counted from the start, however many pieces the signal comes in"
+    with scenarios {
+  with_tool(() => {
+    heard = run_command(each("receive", "link"), input: " ".repeat(100_000) + "2")
+    expect heard.exit_code == 2
+    expect heard.stderr == "icerx: byte 100001 of the signal isn't 0, 1 or white space\n"
+  })
+}
+
 test "a quiet link only adds static at the ends" with scenarios {
   with_tool(() => {
     heard = run_command("link --fade-every 0 --flip-every 0 --slip-every 0", input: sent_bits())

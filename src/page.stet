@@ -17,6 +17,7 @@ pub type Page {
   claim @in_brackets == ends_in_brackets(@text)
   claim @has_doubt == has_mark(@text)
   claim if @in_brackets { @has_doubt and @in_bulletin }
+  claim @has_bulletin == (@in_bulletin or not @text.is_empty())
 
 pub spec fn has_mark(text: [u8]) -> Bool {
   text.any(character => character is '[' | ']' | '?' | '_' | '~')
@@ -96,7 +97,7 @@ fn Page.put(edit self, character: Flagged, is_flagged: Bool, edit out: List<u8>)
 // All output goes through here, so that the page's state follows from what it has printed.
 fn Page.write(edit self, character: u8, edit out: List<u8>) {
   proved require if character is '?' | '_' | '~' { @in_brackets }
-  proved require if character is '[' { @in_bulletin }
+  proved require @in_bulletin
 
   out.push(character)
   @text = proof_only(@text + [character])
