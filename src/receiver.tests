@@ -7,6 +7,14 @@ import ./sender
 
 const route = "HOLD AT 78-15.2N 015-30.5E\nTHEN STEER 042\n"
 
+// The same route, with its position written in other ways.
+const routes: [Str] = [
+  route,
+  "HOLD AT 78-15.2 N 015-30.5 E\nTHEN STEER 042\n",
+  "HOLD AT N78-15.2 E015-30.5\nTHEN STEER 042\n",
+  "HOLD AT N 78 15.2 E 015 30.5\nTHEN STEER 042\n",
+]
+
 // The route's first symbol comes after the calling signal and the start.
 const first_text_symbol = 13
 
@@ -190,11 +198,12 @@ test "a dropout of 41 bits costs no character, and among letters leaves no trace
 }
 
 test "one wrong bit anywhere in a bulletin leaves no trace" {
-  clean = signal_of(route)
+  text = each(routes)
+  clean = signal_of(text)
   for at in 0..clean.size {
     var bits = copy clean
     bits[at] = not bits[at]
-    expect received(bits) == "{route}\n"
+    expect received(bits) == "{text}\n"
   }
 }
 
@@ -273,13 +282,14 @@ test "a position survives static that passes for a letter in place of its shift"
 }
 
 test "a fade of any length, anywhere, never misleads" {
-  clean = signal_of(route)
+  text = each(routes)
+  clean = signal_of(text)
   length = each(5, 12, 25, 45, 55, 65, 72, 80, 90, 110, 200, 700)
   var rng = random.new(length)
   for start in 0..clean.size - length by 3 {
     var bits = copy clean
     for at in start..start + length { bits[at] = rng.below(2) == 1 }
-    expect is_honest(received(bits), route)
+    expect is_honest(received(bits), text)
   }
 }
 
@@ -292,12 +302,13 @@ test "after a long fade it gives up, and then picks the bulletin up again" {
 }
 
 test "after a slip of any size it leaves a mark, and recovers" {
-  bits = signal_of(route)
+  text = each(routes)
+  bits = signal_of(text)
   size = each(1..=20)
   is_dropped = each(true, false)
   for at in 300..700 by 7 {
     printed = received(bits[..at] + bits[if is_dropped { at + size } else { at - size }..])
-    expect printed.ends_with("\nTHEN STEER 042\n\n") and is_honest(printed, route)
+    expect printed.ends_with("\nTHEN STEER 042\n\n") and is_honest(printed, text)
   }
 }
 
