@@ -171,6 +171,18 @@ test "with no slip, every character that keeps a copy is printed, among any loss
   expect without_brackets(received(bits_of(words))).trim() == surviving_text(symbols, words).trim()
 }
 
+test "a link with many wrong bits and no slip doesn't move a receiver that's aligned" {
+  conditions = Conditions { fade_every: 0, fade_length: 0, flip_every: 15, slip_every: 0 }
+  bits = signal_of("ICE ROUTE BULLETIN 41")
+  text_start = 20 * first_text_symbol + 80
+  text_end = bits.size - 120
+  for seed in 0..1000 {
+    var link = Link.new(conditions, seed), heard = copy bits[..text_start]
+    for sent in bits[text_start..text_end] { link.carry(sent, bit => heard.push(bit)) }
+    expect not received(heard + bits[text_end..]).contains("~")
+  }
+}
+
 // Some words make another valid word when they follow themselves and are read out of step.
 test "two losses don't move the word boundaries, even in a run of one character" {
   symbols = symbols_of("{Char(u8(each(0..26) + 'A'))}".repeat(20))
