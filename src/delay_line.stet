@@ -50,7 +50,7 @@ pub fn DelayLine.push(edit self, bit: Bool) {
 }
 
 // The bit that was pushed this many bits ago.
-spec fn DelayLine.bit(self, age: Int) -> Bool {
+pub spec fn DelayLine.bit(self, age: Int) -> Bool {
   if age < 0 or age >= 120 { return false }
   (if age < 60 { @newer >> age } else { @older >> (age - 60) }) & 1 == 1
 }

@@ -27,14 +27,18 @@ pub fn Receiver.new() -> Receiver {
 pub fn Receiver.hear(edit self, bit: Bool) -> Stroke {
   claim never allocates
 
+  // The line holds the last 120 bits, and text comes only from a pair of copies that's due.
+  claim @line.bit(0) == bit
+  claim every age in 1..120 { @line.bit(age) == (old @line).bit(age - 1) }
+  claim (old self).is_due() or result is :nothing | :flagged('~') | :cut
+
   // Until it misses twice, or hears a sign-off, an aligned receiver reads a pair every 20 bits.
   claim if old @aligner.countdown is not none and old @aligner.misses < 2 {
     @is_in_step_with(old self) or result is :end
   }
 
   // After that, it still takes signs of a slip to move it: two conflicts to swap the copies, or
-  // four invalid words in the last five to move the word boundaries. Else it holds on until 32
-  // misses.
+  // four invalid words in the last five to move the word boundaries. It gives up only at 32 misses.
   claim if old @aligner.countdown is some(left) and not @is_in_step_with(old self) {
     match result {
       :flagged('~') => if left == 11 {
@@ -73,6 +77,11 @@ pub fn Receiver.hear(edit self, bit: Bool) -> Stroke {
   // Two valid copies that disagree give a doubt mark, and so do two invalid ones.
   claim if (old self).is_due() and @copies_disagree() { result == :flagged('?') }
   claim if (old self).is_due() and @is_lost() { result == :flagged('_') }
+
+  // A doubt shows on the page, even if it's about a symbol that prints nothing.
+  claim if (old self).is_due() and @reading(old self) is not :sure(_) {
+    result is :flagged(_) | :unseen
+  }
 
   // Whatever might have hidden a shift starts the flagging, and only a sure shift ends it.
   claim if (old self).is_due() and @reading(old self) is not :sure(_) { @teleprinter.is_flagged }
