@@ -4,12 +4,16 @@
 - **Which losses "might have been a shift"?** Here, all of them, and every disagreement too, even
   between two letters. If one copy turned into another word, the other may have done so as well.
 - **Is a character with one valid copy also trusted?** It's always printed, but static sometimes
-  makes a valid word. So it's flagged if the signal around that copy was bad, or if it's in a number
-  and the other copy is more than one bit off. It then counts as a loss that might have been a
-  shift. A shift that arrives that way takes effect, but doesn't end the flagging.
+  makes a valid word. So it's flagged if the signal around that copy was bad, or if it may be in a
+  position and the other copy is more than one bit off. It then counts as a loss that might have
+  been a shift. A shift that arrives that way takes effect, but doesn't end the flagging.
 - **Should every character that was heard only once be flagged?** Outside numbers it isn't, so that
   a short fade heals without a trace. The price is a rare misspelled word with no mark, when two
   brief fades hit the two copies of one letter.
+- **How far does a position reach?** The spec gives no format, so the receiver guards each number,
+  the text next to it and any letter that stands alone (see below). A word that's further off, like
+  the NORTH of `78 DEG NORTH`, is guarded only as other words are. To cover every way of writing a
+  position, it would have to flag every character that was heard only once.
 
 ## Rules that must always hold
 1. A fade or a slip doesn't change a position without leaving a mark.

@@ -13,7 +13,7 @@ The last of those begins:
 
     ICE ROUTE BULLETIN 41 FOR POLAR TERN
     PROCEED TO 78-15.2N 015-30.5E, THEN STEER 042
-    LEAD OPEN F[?OM 78-40.0]N 016-05.0E TO 79-0[2.5__~] 017-11.0E
+    LEAD OPEN [?ROM 78-40.0]N 016-05.0E TO 79-[02.__~/] 017-11.0E
 
 | Mark | Meaning |
 |-|-|
@@ -33,7 +33,7 @@ Each command reads a file or standard input. `send` takes those characters, lowe
 spaces, with a blank line between bulletins. A signal is text, with a `0` or a `1` for each bit, so
 you can also damage one in an editor. `link --help` lists the link's settings. `receive` prints as
 the signal arrives, and exits with 1 if it marked anything or heard no bulletin. All three exit with
-2 for bad input or output that can't be written.
+2 for bad input or output that can't be written, and with 141 if their reader closes the pipe.
 
 ## On the air
 A word is ten bits with five ones, and only 32 such words are valid (src/code.stet). First copies
@@ -41,35 +41,61 @@ take the even slots, and each second copy follows seven slots later. A bulletin 
 alternating shifts to align on, a start symbol, the text and six end symbols.
 
 Static makes a valid word one time in 32. So a character with one valid copy is always printed, but
-it's flagged if the words around that copy were spoiled. In a number, it's also flagged unless the
-other copy is just one bit off.
+it's flagged if the words around that copy were spoiled. In or beside a number, or as a word of one
+letter, it's also flagged unless the other copy is just one bit off.
 
 ## What's proved
 For every bit that the receiver hears, in any state:
-- Once it's aligned, a character with one valid copy and one invalid copy is printed.
+- Once it's aligned, a character with one valid copy and one invalid copy is printed. The copies
+  are two ten-bit words of the signal, 70 bits apart.
 - Two valid copies that disagree give `?`, and two invalid ones give `_`.
 - After either of those, a doubtful copy or a new alignment, text is flagged until a shift arrives
   that isn't itself in doubt.
-- An unflagged figure was heard twice, with at most one bit of difference.
-- It keeps its alignment until two characters have been lost or in conflict since the last sure
-  one, or it hears a sign-off. A character with one valid copy never counts against it.
+- If they aren't flagged, these were heard twice, with at most one bit of difference:
+  - a figure, and all that's printed after it on its line, through the next word of letters
+  - a shift to figures, and the four symbols ahead of any copy of one that has been heard
+  - a letter between a space or a line end and a shift to letters, as the N of `15 MIN N OF` is
+- A sign-off takes two valid end words. A start takes two copies, or one right after a shift to
+  figures and a shift to letters, which is how a calling signal ends.
+- Until a sign-off, it keeps its alignment unless two characters have been lost or in conflict since
+  the last sure one. Even then, it swaps the copies only after two conflicts, moves the word
+  boundaries only if four of the last five words are invalid, and gives up only after 32 losses or
+  conflicts. A character with one valid copy is never counted as either.
 - Decoding never allocates memory or crashes.
+
+For whatever the receiver hands to the page:
+- Each character is printed once, inside brackets if it's flagged and outside them if it isn't. A
+  flagged line end comes right after the closing bracket.
+- A bulletin whose start or sign-off wasn't heard has a `~` at that end.
+
+Unless it exits with 2, `receive` writes just what the page laid out, and exits with 1 if that has
+any mark or is empty, and with 0 otherwise.
 
 Also, each word of the code has five ones, flipping up to three bits never makes another valid word,
 and a word that's read one or two bits out of step is never valid.
 
-Those proofs start from the two words that the receiver takes from its delay line, and end with the
-character or mark that it hands to the page.
-
 ## What's only tested
-Finding the right alignment, recovering after a slip, taking the right words from the delay line,
-laying out the page with its brackets, the sender's shifts, the link and the size of the state.
+The proofs start from the bits that the receiver hears, and know nothing of what was sent. So these
+are only tested:
+- That a clean signal prints what was sent, and that a brief fade in a plain word leaves no trace.
+- Finding the right alignment, and recovering after a slip. If the calling signal is spoiled, the
+  receiver can begin with the copies swapped, and prints `?` until it has put that right.
+- That it stays aligned on a link with no slips. Enough damage can look just like a slip.
+- That `receive` passes each bit to the receiver and each result to the page, and when it exits
+  with 2.
+- The page's line ends, the sender's shifts, the link and the size of the state.
 
-That a fade doesn't silently change a position is tested too, with fades and slips all through a
-bulletin. It can't be certain, since static can imitate both copies. This is what becomes of 9.5
-million characters of route bulletins, with positions written in four styles:
+That a fade doesn't silently change a position is tested too. Fades and slips are tried all through
+positions in four styles, and in short positions each valid word is tried in place of each copy. It
+can't be certain, since static can imitate one copy and come within a bit of the other. And a word
+that's further from the figures, like the NORTH of `78 DEG NORTH`, can be misspelled as any other
+can.
 
-| Link | Text left unflagged | Bulletins with an unmarked error | Those with it in a position or a number |
+## Measurements
+This is what becomes of 9.5 million characters of route bulletins, with positions in four styles.
+Each bulletin is counted by its first unmarked error.
+
+| Link | Text left unflagged | Bulletins with an unmarked error | Those with it in or beside a number |
 |-|-|-|-|
 | the default | 87% | 3 | 0 |
 | `--fade-length 150` | 75% | 1 | 0 |

@@ -77,6 +77,17 @@ test "a quiet link only adds static at the ends" with scenarios {
   })
 }
 
+const readme: Str = embed "../README.md"
+const samples: Str = embed "../bulletins.txt"
+
+test "the example in README.md is what it prints" with scenarios {
+  with_tool(() => {
+    heard = run_command("link --seed 3", input: run_command("send", input: samples).stdout)
+    printed = run_command("receive", input: heard.stdout).stdout
+    expect readme.contains(printed.lines()[..3].map(line => "    {line}\n").join(""))
+  })
+}
+
 test "the seed chooses the damage" with scenarios {
   with_tool(() => {
     heard = run_command("link --seed 5", input: sent_bits())
