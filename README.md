@@ -66,10 +66,10 @@ For every bit that the receiver hears, in any state:
 For whatever the receiver hands to the page:
 - Each character is printed once, inside brackets if it's flagged and outside them if it isn't. A
   flagged line end comes right after the closing bracket.
-- A bulletin whose start or sign-off wasn't heard has a `~` at that end.
+- Text that comes with no start begins with `~`, and a bulletin that's cut off ends with one.
 
-Unless it exits with 2, `receive` writes just what the page laid out, and exits with 1 if that has
-any mark or is empty, and with 0 otherwise.
+Unless it exits with 2, `receive` exits with 1 if its output has any mark or is empty, and with 0
+otherwise.
 
 Also, each word of the code has five ones, flipping up to three bits never makes another valid word,
 and a word that's read one or two bits out of step is never valid.
@@ -79,10 +79,10 @@ The proofs start from the bits that the receiver hears, and know nothing of what
 are only tested:
 - That a clean signal prints what was sent, and that a brief fade in a plain word leaves no trace.
 - Finding the right alignment, and recovering after a slip. If the calling signal is spoiled, the
-  receiver can begin with the copies swapped, and prints `?` until it has put that right.
+  receiver can begin with the copies swapped, which garbles a few words, with `~` and `?` marks.
 - That it stays aligned on a link with no slips. Enough damage can look just like a slip.
-- That `receive` passes each bit to the receiver and each result to the page, and when it exits
-  with 2.
+- That `receive` passes each bit to the receiver and each result to the page, that it cuts off an
+  open bulletin when the signal ends, and when it exits with 2.
 - The page's line ends, the sender's shifts, the link and the size of the state.
 
 That a fade doesn't silently change a position is tested too. Fades and slips are tried all through
