@@ -324,6 +324,25 @@ test "after a slip of any size it leaves a mark, and recovers" {
   }
 }
 
+// Sends `text`, and drops `size` bits at bit `at`, or repeats them if it's negative.
+fn received_with_slip(text: Str, at: Int, size: Int) -> Text {
+  bits = signal_of(text)
+  received(bits[..at] + bits[at + size..])
+}
+
+test "words that are read out of step don't pass for text" {
+  expect is_honest(received_with_slip("DRIFT SPEED SW", 480, 6), "DRIFT SPEED SW")
+}
+
+test "words that are read out of step don't pass for a sign-off" {
+  expect received_with_slip("KEEP CLEAR SPEED\nPRESSURE RIDGE", 674, 17).count("\n\n") == 1
+}
+
+test "words that are read with the copies swapped don't pass for text" {
+  text = "ICE ZONE SW SOUTH BY POOR"
+  expect is_honest(received_with_slip(text, 522, 10), text)
+}
+
 test "if a sign-off is missed, the next bulletin is still printed whole, whichever bit it starts on" {
   bits = signal_of(route)
   printed = received(bits[..bits.size - 120] + List.filled(each(100..120), false) + bits)
