@@ -108,6 +108,11 @@ pub fn Receiver.hear(edit self, bit: Bool) -> Stroke {
     @reading(old self) is :sure(symbol) and symbol.character(old @teleprinter.shift) == printed
   }
 
+  // Nor is anything believed while the latest words are plainly at other boundaries.
+  claim if result is :plain(_) | :start | :end and @line.valid_words(0) <= 3 {
+    every offset in 1..10 { @line.valid_words(offset) < 5 }
+  }
+
   claim if @teleprinter.shift != old @teleprinter.shift and not @teleprinter.is_flagged {
     @reading(old self) == :sure(@teleprinter.shift.symbol())
   }

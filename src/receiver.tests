@@ -343,6 +343,26 @@ test "words that are read with the copies swapped don't pass for text" {
   expect is_honest(received_with_slip(text, 522, 10), text)
 }
 
+const vocabulary = """
+  AVOID BERG CONVOY DRIFT EAST FLOE FOLLOW GROWLERS HOLD ICE JUNCTION KEEP LEAD MAX NORTH OPEN
+  PRESSURE QUICKLY RIDGE SOUTH SPEED THICKNESS UNTIL VISIBILITY WEST ZONE N NE SW 78-15.2N 0.4
+  """
+
+// A slip of whole characters is left out, since some leave the clean signal of another text.
+test "whatever the words, a slip neither misleads nor splits the bulletin" {
+  size = each(-19..20)
+  words = vocabulary.words().list()
+  var rng = random.new(size)
+  for _ in 0..150 {
+    text = List.filled_by(3, _ => words[rng.below(words.size)]).join(" ")
+    bits = signal_of(text)
+    for at in 300..bits.size - 200 by 9 {
+      printed = received(bits[..at] + bits[at + size..])
+      expect is_honest(printed, text) and printed.count("\n\n") == 1
+    }
+  }
+}
+
 test "if a sign-off is missed, the next bulletin is still printed whole, whichever bit it starts on" {
   bits = signal_of(route)
   printed = received(bits[..bits.size - 120] + List.filled(each(100..120), false) + bits)
