@@ -30,6 +30,9 @@
   late start costs a few characters.
 - It takes two conflicts to make it swap first and second copies. Losses never do. It keeps its
   word boundaries while two of the last five words are valid.
+- It doubts a symbol, even if its copies agree, when a slip shows: other word boundaries have four
+  or five valid words in the last five, and two more than its own, or else the next pair conflicts
+  while the swapped pair agrees.
 - It keeps its alignment through a fade. After 32 losses or conflicts with no sure character, it
   ends the bulletin with `~`. If the signal returns, the rest prints as a new one that begins `[~`.
 - A loss in the calling signal prints its marks as a bulletin of their own, since the receiver can't

@@ -42,12 +42,13 @@ alternating shifts to align on, a start symbol, the text and six end symbols.
 
 Static makes a valid word one time in 32. So a character with one valid copy is always printed, but
 it's flagged if the words around that copy were spoiled. In or beside a number, or as a word of one
-letter, it's also flagged unless the other copy is just one bit off.
+letter, it's also flagged unless the other copy is just one bit off. Even two copies that agree are
+flagged if the latest words make better sense at another alignment.
 
 ## What's proved
 For every bit that the receiver hears, in any state:
-- Once it's aligned, a character with one valid copy and one invalid copy is printed. The copies
-  are two ten-bit words of the signal, 70 bits apart.
+- Once it's aligned, a character with one valid copy and one invalid copy is printed, and so is one
+  whose copies agree. The copies are two ten-bit words of the signal, 70 bits apart.
 - Two valid copies that disagree give `?`, and two invalid ones give `_`.
 - After either of those, a doubtful copy or a new alignment, text is flagged until a shift arrives
   that isn't itself in doubt.
@@ -55,6 +56,8 @@ For every bit that the receiver hears, in any state:
   - a figure, and all that's printed after it on its line, through the next word of letters
   - a shift to figures, and the four symbols ahead of any copy of one that has been heard
   - a letter between a space or a line end and a shift to letters, as the N of `15 MIN N OF` is
+- If two of the last five words are invalid, and all five are valid at other word boundaries, it
+  prints nothing unflagged, and takes nothing for a start or a sign-off.
 - A sign-off takes two valid end words. A start takes two copies, or one right after a shift to
   figures and a shift to letters, which is how a calling signal ends.
 - Until a sign-off, it keeps its alignment unless two characters have been lost or in conflict since
@@ -97,9 +100,9 @@ Each bulletin is counted by its first unmarked error.
 
 | Link | Text left unflagged | Bulletins with an unmarked error | Those with it in or beside a number |
 |-|-|-|-|
-| the default | 87% | 3 | 0 |
+| the default | 86% | 3 | 0 |
 | `--fade-length 150` | 75% | 1 | 0 |
-| `--fade-every 300 --fade-length 8` | 81% | 54 | 5 |
+| `--fade-every 300 --fade-length 8` | 81% | 52 | 4 |
 | `--flip-every 30 --slip-every 0` | 34% | 15 | 2 |
 
 The receiver decodes about 100 million bits a second. To measure all that again, run:

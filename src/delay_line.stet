@@ -18,6 +18,11 @@ const first_age = second_age + slots_apart
 // A lone copy can have five witnesses: its four neighbors, and the other copy.
 const witnesses_needed = 4
 
+// Other word boundaries show a slip if this many of the last five words on them are valid, and they
+// lead by this many. One wrong bit could give them a lead of one, in a run of one character.
+const valid_words_to_doubt = 4
+const lead_to_doubt = 2
+
 type Half = u64 where it < 1 << half_bits
 type Offset = Int where 0 <= it < word_bits
 type Age = Int where 0 <= it < 2 * half_words
@@ -25,7 +30,7 @@ type Age = Int where 0 <= it < 2 * half_words
 // What the two copies of one symbol add up to.
 pub type Reading =
   | sure(Symbol)   // both copies agree, or the only valid one has enough witnesses
-  | shaky(Symbol)  // the only valid copy has too few, so it may be static
+  | shaky(Symbol)  // the only valid copy has too few, or there are signs of a slip
   | conflict       // both are valid, and they differ
   | lost           // neither is valid
 
@@ -98,7 +103,7 @@ pub fn DelayLine.differing_bits(self) -> Int {
 pub fn DelayLine.merge(self, context: Context) -> Reading {
   claim match (@first_copy(), @second_copy()) {
     (some(one), some(other)) => if one == other {
-      result == :sure(one)
+      result == (if @shows_slip() { :shaky(one) } else { :sure(one) })
     } else {
       result is :conflict
     }
@@ -106,6 +111,7 @@ pub fn DelayLine.merge(self, context: Context) -> Reading {
     (none, none) => result is :lost
   }
 
+  claim if @shows_slip() { result is not :sure(_) }
   claim if context is :number and result is :sure(_) { @differing_bits() <= 1 }
 
   // Static that passes for a lone copy isn't trusted, if the fade also spoiled the words between.
@@ -114,11 +120,37 @@ pub fn DelayLine.merge(self, context: Context) -> Reading {
   }
 
   match (@first_copy(), @second_copy()) {
-    (some(first), some(second)) => if first == second { :sure(first) } else { :conflict }
+    (some(first), some(second)) if first != second => :conflict
+    (some(both), some(_)) => if @shows_slip() { :shaky(both) } else { :sure(both) }
     (some(first), none) => @judge_lone(first, first_age, context)
     (none, some(second)) => @judge_lone(second, second_age, context)
     (none, none) => :lost
   }
+}
+
+// Whether the latest words make better sense at another alignment. Copies that agree don't rule
+// that out, since two that are read out of step still share most of their bits.
+pub fn DelayLine.shows_slip(self) -> Bool {
+  claim if @valid_words(0) <= 3 and not result {
+    every offset in 1..10 { @valid_words(offset) < 5 }
+  }
+
+  // It takes two invalid words, or a conflict in the next symbol.
+  claim if result and @valid_words(0) >= 4 {
+    @first_copy(1) is some(first) and @second_copy(1) is some(second) and first != second
+  }
+
+  if @seems_swapped() { return true }
+  needed = max(@valid_words(0) + lead_to_doubt, valid_words_to_doubt)
+  needed <= 5 and [1, 2, 3, 4, 5, 6, 7, 8, 9].any(offset => @valid_words(offset) >= needed)
+}
+
+// A slip of a whole word leaves the words valid. But the next pair conflicts, and the pair that's
+// one slot before it agrees.
+fn DelayLine.seems_swapped(self) -> Bool {
+  (some(first), some(second)) = (@first_copy(1), @second_copy(1)) else return false
+  swapped = @word(second_age - 1)
+  first != second and decode(swapped) is not none and swapped == @word(first_age - 1)
 }
 
 // One word of static in 32 is valid, so a lone copy isn't enough by itself. But a fade that reaches
@@ -126,6 +158,8 @@ pub fn DelayLine.merge(self, context: Context) -> Reading {
 // can't reveal two brief fades, one on each copy, so a position asks for more.
 fn DelayLine.judge_lone(self, symbol: Symbol, age: Age, context: Context) -> Reading {
   require age == first_age or age == second_age
+
+  if @shows_slip() { return :shaky(symbol) }
 
   // A false start or end would pass half a bulletin off as whole. A real start follows the calling
   // signal, and a real sign-off repeats its symbol.

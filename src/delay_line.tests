@@ -63,6 +63,7 @@ test "a lone end is sure only if the next symbol has an end too" {
   end = Symbol.end.word
   var words = List.filled(12, Symbol.x.word)
   words[2] = end
+  words[3] = word_a  // A line of nothing but X would also agree with the copies swapped.
   words[9] = each(0, end ^ 1)
   expect line_of(words).merge(:words) == :shaky(:end)
 

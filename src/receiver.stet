@@ -74,6 +74,11 @@ pub fn Receiver.hear(edit self, bit: Bool) -> Stroke {
     result == :plain(heard) or result == :flagged(heard)
   }
 
+  // So is one whose copies agree.
+  claim if (old self).is_due() and @agreed()?.character(old @teleprinter.shift) is some(heard) {
+    result == :plain(heard) or result == :flagged(heard)
+  }
+
   // Two valid copies that disagree give a doubt mark, and so do two invalid ones.
   claim if (old self).is_due() and @copies_disagree() { result == :flagged('?') }
   claim if (old self).is_due() and @is_lost() { result == :flagged('_') }
@@ -138,14 +143,12 @@ pub fn Receiver.hear(edit self, bit: Bool) -> Stroke {
     }
   }
 
-  // One word can't sign a bulletin off, and two copies that agree always do.
+  // One word can't sign a bulletin off, and two that agree do, unless a slip shows.
   claim if result is :end { @ends_heard() >= 2 }
-  claim if (old self).is_due() and @line.first_copy() is :end and @line.second_copy() is :end {
-    result is :end
-  }
+  claim if (old self).is_due() and @agreed() is :end and not @line.shows_slip() { result is :end }
 
   // Nor can one word start a bulletin, except right after the two shifts that end a calling signal.
-  claim if (old self).is_due() and @line.first_copy() is :start and @line.second_copy() is :start {
+  claim if (old self).is_due() and @agreed() is :start and not @line.shows_slip() {
     result is :start
   } else {
     if result is :start {
@@ -239,6 +242,10 @@ spec fn Receiver.ends_heard(self) -> Int {
     + Int(@line.second_copy() is :end)
     + Int(@line.first_copy(ahead: 1) is :end)
     + Int(@line.second_copy(ahead: 1) is :end)
+}
+
+spec fn Receiver.agreed(self) -> Symbol? {
+  if @line.first_copy() == @line.second_copy() { @line.first_copy() } else { none }
 }
 
 spec fn Receiver.lone_copy(self) -> Symbol? {

@@ -219,6 +219,16 @@ test "one wrong bit anywhere in a bulletin leaves no trace" {
   }
 }
 
+test "one wrong bit in a run of one character isn't taken for a slip" {
+  text = "{Char(u8(each(0..26) + 'A'))}".repeat(12)
+  clean = signal_of(text)
+  for at in 0..clean.size {
+    var bits = copy clean
+    bits[at] = not bits[at]
+    expect received(bits) == "{text}\n\n"
+  }
+}
+
 test "two brief fades, one on each copy, can't change a position unmarked" {
   // Symbol 12 is the 7, and symbol 20 is the N.
   expect received_with(12, Symbol.p.word, 0b01011_01011)
