@@ -286,6 +286,12 @@ test "static that passes for a start or an end doesn't split a bulletin" {
   }
 }
 
+test "static that passes for a line end doesn't split a bulletin" {
+  // Symbol 15 is the shift ahead of the line end.
+  expect received_with_impostor("PROCEED NORTH\nUNLESS ICE CLOSES", 15, :new_line)
+    == "PROCEED NORTH\n[]\nUNLESS ICE CLOSES\n\n"
+}
+
 test "two valid copies that disagree give a doubt mark" {
   // Symbol 12 is the 7, which is on the G key.
   expect received_with(12, Symbol.g.word, Symbol.g.word) == "{route}\n"
