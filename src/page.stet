@@ -32,6 +32,12 @@ spec fn ends_in_brackets(text: [u8]) -> Bool {
   last == '[' or (last != ']' and ends_in_brackets(text[..text.size - 1]))
 }
 
+// Whether the last line has nothing on it but spaces.
+spec fn ends_blank(text: [u8]) -> Bool {
+  last = text.last() else return true
+  last == '\n' or (last == ' ' and ends_blank(text[..text.size - 1]))
+}
+
 pub fn Page.new() -> Page { Page {} }
 
 pub fn Page.print(edit self, stroke: Stroke, edit out: List<u8>) {
@@ -50,6 +56,14 @@ pub fn Page.print(edit self, stroke: Stroke, edit out: List<u8>) {
   // Apart from that character, it only prints brackets, gap marks and line ends.
   claim @since(old self).count(character => character is not '[' | ']' | '~' | '\n')
     <= Int(stroke is :plain(_) | :flagged(_))
+
+  // A blank line says that a bulletin is over, so no text ever makes one.
+  claim match stroke {
+    :start | :end | :cut => true
+    :plain('\n') | :flagged('\n') => @since(old self).count(character => character == '\n') == 1
+      and not ends_blank(@text[..@text.size - 1])
+    else => not @since(old self).has('\n')
+  }
 
   // A bulletin begins with a start or a gap mark, and ends with a sign-off or a gap mark.
   claim @in_bulletin == match stroke {

@@ -292,6 +292,17 @@ test "static that passes for a line end doesn't split a bulletin" {
     == "PROCEED NORTH\n[]\nUNLESS ICE CLOSES\n\n"
 }
 
+test "no word of static, anywhere, makes two bulletins of one" {
+  text = "GO NORTH\nUNLESS\n  ICE IS 9/10\n10 NM OFF\n"
+  is_first = each(true, false)
+  for at in 0..text_symbols(text) {
+    for impostor in Symbol.all {
+      printed = received_with_impostor(text, at, impostor, is_first)
+      expect printed.lines().count(line => line.is_blank()) == 1
+    }
+  }
+}
+
 test "two valid copies that disagree give a doubt mark" {
   // Symbol 12 is the 7, which is on the G key.
   expect received_with(12, Symbol.g.word, Symbol.g.word) == "{route}\n"
