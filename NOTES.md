@@ -44,7 +44,8 @@
   word of one letter after a space or a line end, are treated as numbers too.
 - A slip of a whole number of characters, inside a run of one repeated character, can't be noticed.
   Nor can a bulletin that's missed altogether, so bulletins should be numbered.
-- Brackets never span a line, and a blank line follows each bulletin.
+- Brackets never span a line, and a blank line follows each bulletin. A line inside one that would
+  be blank gets `[]`.
 - `send` sends nothing if the text has a character that the code lacks, and names its line.
 - `receive` stops at a byte that isn't a bit or white space, after printing what it heard before it.
 - `link` puts up to 200 bits of static before and after the signal, whatever its settings.

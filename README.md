@@ -69,6 +69,7 @@ For every bit that the receiver hears, in any state:
 For whatever the receiver hands to the page:
 - Each character is printed once, inside brackets if it's flagged and outside them if it isn't. A
   flagged line end comes right after the closing bracket.
+- Only the end of a bulletin makes a blank line.
 - Text that comes with no start begins with `~`, and a bulletin that's cut off ends with one.
 
 Unless it exits with 2, `receive` exits with 1 if its output has any mark or is empty, and with 0

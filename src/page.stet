@@ -8,6 +8,7 @@ import ./teleprinter { Flagged, Stroke, gap_mark }
 pub type Page {
   pub readonly in_bulletin: Bool = false,
   in_line: Bool = false,
+  is_line_blank: Bool = true,
   in_brackets: Bool = false,
   pub readonly has_bulletin: Bool = false,
   pub readonly has_doubt: Bool = false,
@@ -15,6 +16,7 @@ pub type Page {
   pub readonly text: ProofOnly<List<u8>> = proof_only([]),
 }
   claim @in_brackets == ends_in_brackets(@text)
+  claim @is_line_blank == ends_blank(@text)
   claim @has_doubt == has_mark(@text)
   claim if @in_brackets { @has_doubt and @in_bulletin }
   claim @has_bulletin == (@in_bulletin or not @text.is_empty())
@@ -103,7 +105,8 @@ fn Page.put(edit self, character: Flagged, is_flagged: Bool, edit out: List<u8>)
     if character != gap_mark { @write(gap_mark, edit out) }
   }
 
-  @set_brackets(is_flagged, edit out)
+  // A blank line is never sent, so something on it was misheard.
+  @set_brackets(is_flagged or (character == '\n' and @is_line_blank), edit out)
   if character == '\n' { @set_brackets(false, edit out) }
   @write(character, edit out)
 }
@@ -116,6 +119,7 @@ fn Page.write(edit self, character: u8, edit out: List<u8>) {
   out.push(character)
   @text = proof_only(@text + [character])
   @in_line = character != '\n'
+  if character != ' ' { @is_line_blank = character == '\n' }
   if character is '[' | ']' {
     @in_brackets = character == '['
     @has_doubt = true
