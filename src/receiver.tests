@@ -396,6 +396,12 @@ test "if a sign-off is missed, the next bulletin is still printed whole, whichev
   expect printed.ends_with("~]\n\n{route}\n")
 }
 
+test "a bulletin that breaks off in a number doesn't swallow the next one" {
+  var next = signal_of("ALL CLEAR")
+  next[240] = not next[240]  // This is in the first copy of the start.
+  expect received(signal_of(route)[..600] + next) == "HOLD AT 78[???~]\n\nALL CLEAR\n\n"
+}
+
 test "a link with every kind of damage doesn't mislead, and most of the text is unflagged" {
   conditions = Conditions { fade_every: 1000, fade_length: 30, flip_every: 1000, slip_every: 5000 }
   var unflagged = 0
