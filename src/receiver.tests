@@ -402,6 +402,17 @@ test "a bulletin that breaks off in a number doesn't swallow the next one" {
   expect received(signal_of(route)[..600] + next) == "HOLD AT 78[???~]\n\nALL CLEAR\n\n"
 }
 
+test "wherever a bulletin broke off, the next one starts on either copy of its start" {
+  bits = signal_of(each(routes))
+  silence = List.filled(each(0, 1000), false)
+  var words = sender.stagger(symbols_of("ALL CLEAR"))
+  words[2 * (first_text_symbol - 1) + each(0, 7)] ^= each(1, Symbol.start.word)
+  next = bits_of(words)
+  for size in 300..bits.size by 7 {
+    expect received(bits[..size] + silence + next).ends_with("\n\nALL CLEAR\n\n")
+  }
+}
+
 test "a link with every kind of damage doesn't mislead, and most of the text is unflagged" {
   conditions = Conditions { fade_every: 1000, fade_length: 30, flip_every: 1000, slip_every: 5000 }
   var unflagged = 0
