@@ -35,7 +35,8 @@ pub type Reading =
   | lost           // neither is valid
 
 // What has led up to a symbol, which decides how far a lone copy of it is trusted.
-pub type Context = calling | words | number
+// Both hold if a bulletin broke off in a number, and the next one is about to start.
+pub data Context { is_in_number: Bool = false, follows_calling: Bool = false }
 
 // What a pair of words says about the alignment at which they were read.
 pub type Evidence = for_it | neutral | against
@@ -112,7 +113,9 @@ pub fn DelayLine.merge(self, context: Context) -> Reading {
   }
 
   claim if @shows_slip() { result is not :sure(_) }
-  claim if context is :number and result is :sure(_) { @differing_bits() <= 1 }
+  claim if context.is_in_number and result is :sure(symbol) and symbol is not :start {
+    @differing_bits() <= 1
+  }
 
   // Static that passes for a lone copy isn't trusted, if the fade also spoiled the words between.
   claim if @first_copy() != @second_copy() and every age in 3..9 { decode(@word(age)) is none } {
@@ -163,13 +166,11 @@ fn DelayLine.judge_lone(self, symbol: Symbol, age: Age, context: Context) -> Rea
 
   // A false start or end would pass half a bulletin off as whole. A real start follows the calling
   // signal, and a real sign-off repeats its symbol.
-  if symbol is :start and context is not :calling { return :shaky(symbol) }
+  if symbol is :start and not context.follows_calling { return :shaky(symbol) }
   if symbol is :end and not @shows(:end, ahead: 1) { return :shaky(symbol) }
 
   is_near_miss = @differing_bits() == 1
-  if not is_near_miss and (context is :number or @may_be_in_position(symbol)) {
-    return :shaky(symbol)
-  }
+  if not is_near_miss and @may_be_in_position(symbol, context) { return :shaky(symbol) }
 
   neighbors = [age - 2, age - 1, age + 1, age + 2]
   valid = neighbors.count(neighbor => decode(@word(neighbor)) is not none)
@@ -177,8 +178,10 @@ fn DelayLine.judge_lone(self, symbol: Symbol, age: Age, context: Context) -> Rea
 }
 
 // A reader can see that a word is misspelled, but not that the N of N78 or of 15 MIN N is wrong.
-fn DelayLine.may_be_in_position(self, symbol: Symbol) -> Bool {
-  if symbol is :start | :end { return false }
+fn DelayLine.may_be_in_position(self, symbol: Symbol, context: Context) -> Bool {
+  if symbol is :start { return false }
+  if context.is_in_number { return true }
+  if symbol is :end { return false }
 
   leads_to_number = [0, 1, 2, 3, 4].any(ahead => @shows(:figures, ahead))
   begins_word = @shows(:space, ahead: -1) or @shows(:new_line, ahead: -1)

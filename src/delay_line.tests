@@ -8,8 +8,11 @@ fn line_of(words: [Word]) -> DelayLine {
   line
 }
 
+const in_words = Context {}
+const in_number = Context { is_in_number: true }
+
 // Merges two copies that arrive among valid words, apart from those at `spoiled`.
-fn merged(first: Word, second: Word, spoiled: [Int] = [], context: Context = :words) -> Reading {
+fn merged(first: Word, second: Word, spoiled: [Int] = [], context: Context = in_words) -> Reading {
   var words = List.filled(12, Symbol.x.word)
   words[2] = first
   words[9] = second
@@ -46,17 +49,18 @@ test "a copy that's one bit off makes up for one bad neighbor, but not for two" 
 }
 
 test "in a number, a lone copy is trusted only if the other is one bit off" {
-  expect merged(word_a, word_a, context: :number) == :sure(:a)
-  expect merged(word_a ^ 1, word_a, context: :number) == :sure(:a)
-  expect merged(word_a ^ 3, word_a, context: :number) == :shaky(:a)
-  expect merged(word_a, word_a ^ 1, [3, 4], context: :number) == :shaky(:a)
+  expect merged(word_a, word_a, context: in_number) == :sure(:a)
+  expect merged(word_a ^ 1, word_a, context: in_number) == :sure(:a)
+  expect merged(word_a ^ 3, word_a, context: in_number) == :shaky(:a)
+  expect merged(word_a, word_a ^ 1, [3, 4], context: in_number) == :shaky(:a)
 }
 
 test "a lone start is sure only after the calling signal" {
   start = Symbol.start.word
   other = each(0, start ^ 1)
-  expect merged(start, other, context: :calling) == :sure(:start)
-  expect merged(start, other, context: each(:words, :number)) == :shaky(:start)
+  calling = Context { follows_calling: true, is_in_number: each(false, true) }
+  expect merged(start, other, context: calling) == :sure(:start)
+  expect merged(start, other, context: each(in_words, in_number)) == :shaky(:start)
 }
 
 test "a lone end is sure only if the next symbol has an end too" {
@@ -65,10 +69,10 @@ test "a lone end is sure only if the next symbol has an end too" {
   words[2] = end
   words[3] = word_a  // A line of nothing but X would also agree with the copies swapped.
   words[9] = each(0, end ^ 1)
-  expect line_of(words).merge(:words) == :shaky(:end)
+  expect line_of(words).merge(in_words) == :shaky(:end)
 
   words[each(4, 11)] = end
-  expect line_of(words).merge(:words) == :sure(:end)
+  expect line_of(words).merge(in_words) == :sure(:end)
 }
 
 test "valid words are counted among the last five, at any offset" {

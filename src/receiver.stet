@@ -130,7 +130,7 @@ pub fn Receiver.hear(edit self, bit: Bool) -> Stroke {
   }
 
   claim if (old self).is_due() and ends_in_number(old @text) and not @teleprinter.is_flagged {
-    @line.differing_bits() <= 1
+    @line.differing_bits() <= 1 or result is :start
   }
 
   // The same goes for a shift to figures, for what comes up to four symbols ahead of one, and for a
@@ -152,7 +152,9 @@ pub fn Receiver.hear(edit self, bit: Bool) -> Stroke {
     result is :start
   } else {
     if result is :start {
-      old @teleprinter.before_latest is :figures and old @teleprinter.latest is :letters
+      @lone_copy() is :start
+        and old @teleprinter.before_latest is :figures
+        and old @teleprinter.latest is :letters
     }
   }
 

@@ -44,10 +44,11 @@ pub type Teleprinter {
 pub fn Teleprinter.new() -> Teleprinter { Teleprinter {} }
 
 pub fn Teleprinter.context(self) -> Context {
-  if @shift is :figures or @place is not :outside_number { return :number }
-
-  // Text never has these two shifts side by side.
-  if @before_latest is :figures and @latest is :letters { :calling } else { :words }
+  Context {
+    is_in_number: @shift is :figures or @place is not :outside_number,
+    // Text never has these two shifts side by side.
+    follows_calling: @before_latest is :figures and @latest is :letters,
+  }
 }
 
 table place_after(printed: Symbol, shift: Shift, place: Place) -> Place {
