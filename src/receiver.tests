@@ -273,6 +273,10 @@ test "one word of static can't change a compass letter that's far from any figur
   expect is_honest(received_with_impostor(text, 11, impostor, each(true, false)), text)
 }
 
+test "one word of static can't change a compass letter that begins a bulletin" {
+  expect received_with_impostor("N OF 78N IS CLOSED", 1, :s) == "[S] OF 78N IS CLOSED\n\n"
+}
+
 test "static that passes for a start or an end doesn't split a bulletin" {
   impostor = each(Symbol.start, Symbol.end)
   text = "HOLD AT 78-15.2N 015-30.5E UNTIL 0600 UTC\n"
