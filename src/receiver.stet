@@ -134,13 +134,11 @@ pub fn Receiver.hear(edit self, bit: Bool) -> Stroke {
   }
 
   // The same goes for a shift to figures, for what comes up to four symbols ahead of one, and for a
-  // word of one letter, which is between a space and the shift that ends every word.
+  // word of one letter, which has a space, a line end or a shift before it, and a shift after it.
   claim if (old self).is_due() and not @teleprinter.is_flagged and result is not :start | :end {
     precedes_figures = any ahead in 0..=4 { @has_copy(:figures, ahead) }
-    follows_space = @has_copy(:space, -1) or @has_copy(:new_line, -1)
-    if precedes_figures or (follows_space and @has_copy(:letters, 1)) {
-      @line.differing_bits() <= 1
-    }
+    begins_word = @has_copy(:space, -1) or @has_copy(:new_line, -1) or @has_copy(:letters, -1)
+    if precedes_figures or (begins_word and @has_copy(:letters, 1)) { @line.differing_bits() <= 1 }
   }
 
   // One word can't sign a bulletin off, and two that agree do, unless a slip shows.

@@ -277,6 +277,18 @@ test "one word of static can't change a compass letter that begins a bulletin" {
   expect received_with_impostor("N OF 78N IS CLOSED", 1, :s) == "[S] OF 78N IS CLOSED\n\n"
 }
 
+test "one word of static can't change a word of one letter, whatever is around it" {
+  before = each("", " ", "GO ", "GO\n", "GO-", "15 MIN ")
+  text = before + "N" + each("\n", " OF\n", "\nOF\n", ", OF\n")
+  at = (symbols_of(text).find_last_where(symbol => symbol is :n) else panic("it has an N"))
+  for impostor in Symbol.all {
+    for is_first in [true, false] {
+      printed = received_with_impostor(text, at - first_text_symbol, impostor, is_first)
+      expect is_honest(printed, text)
+    }
+  }
+}
+
 test "static that passes for a start or an end doesn't split a bulletin" {
   impostor = each(Symbol.start, Symbol.end)
   text = "HOLD AT 78-15.2N 015-30.5E UNTIL 0600 UTC\n"
