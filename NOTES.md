@@ -41,7 +41,7 @@
 - A start takes both its copies, or one right after the calling signal.
 - A number includes the word after its last figure on the same line, such as a position's N, S, E
   or W, and the space that ends that word. The four symbols ahead of a shift to figures, and a
-  word of one letter after a space or a line end, are treated as numbers too.
+  word of one letter, are treated as numbers too.
 - A slip of a whole number of characters, inside a run of one repeated character, can't be noticed.
   Nor can a bulletin that's missed altogether, so bulletins should be numbered.
 - Brackets never span a line, and a blank line follows each bulletin. A line inside one that would

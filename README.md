@@ -55,7 +55,8 @@ For every bit that the receiver hears, in any state:
 - If they aren't flagged, these were heard twice, with at most one bit of difference:
   - a figure, and all that's printed after it on its line, through the next word of letters
   - a shift to figures, and the four symbols ahead of any copy of one that has been heard
-  - a letter between a space or a line end and a shift to letters, as the N of `15 MIN N OF` is
+  - a word of one letter, like the N of `15 MIN N OF`, if a copy of the symbol on each side of it
+    was heard
 - If two of the last five words are invalid, and all five are valid at other word boundaries, it
   prints nothing unflagged, and takes nothing for a start or a sign-off.
 - A sign-off takes two valid end words. A start takes two copies, or one right after a shift to
@@ -101,9 +102,9 @@ Each bulletin is counted by its first unmarked error.
 
 | Link | Text left unflagged | Bulletins with an unmarked error | Those with it in or beside a number |
 |-|-|-|-|
-| the default | 86% | 3 | 0 |
+| the default | 86% | 2 | 0 |
 | `--fade-length 150` | 75% | 1 | 0 |
-| `--fade-every 300 --fade-length 8` | 81% | 52 | 4 |
+| `--fade-every 300 --fade-length 8` | 81% | 50 | 4 |
 | `--flip-every 30 --slip-every 0` | 34% | 15 | 2 |
 
 The receiver decodes about 100 million bits a second. To measure all that again, run:

@@ -184,7 +184,7 @@ fn DelayLine.may_be_in_position(self, symbol: Symbol, context: Context) -> Bool 
   if symbol is :end { return false }
 
   leads_to_number = [0, 1, 2, 3, 4].any(ahead => @shows(:figures, ahead))
-  begins_word = @shows(:space, ahead: -1) or @shows(:new_line, ahead: -1)
+  begins_word = @shows(:space, -1) or @shows(:new_line, -1) or @shows(:letters, -1)
   leads_to_number or (begins_word and @shows(:letters, ahead: 1))
 }
 
