@@ -49,6 +49,13 @@ test "receive exits with 1 if anything is in doubt, or nothing was heard" with s
   })
 }
 
+test "receive leaves a mark if the signal stops as a bulletin is being called" with scenarios {
+  with_tool(() => {
+    expect run_command("receive", input: sent_bits() + sent_bits().first_bytes(250))
+      == CommandResult { exit_code: 1, stdout: "HOLD AT 78N\n\n[~]\n\n" }
+  })
+}
+
 test "receive stops at a byte that isn't a bit, and prints what came before" with scenarios {
   with_tool(() => {
     expect run_command("receive", input: sent_bits() + "2" + sent_bits()) == CommandResult {
