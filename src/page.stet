@@ -78,7 +78,9 @@ pub fn Page.print(edit self, stroke: Stroke, edit out: List<u8>) {
     @since(old self).starts_with("[~")
   }
 
-  claim if old @in_bulletin and stroke is :start | :cut { @since(old self).ends_with("~]\n\n") }
+  claim if stroke is :cut or (old @in_bulletin and stroke is :start) {
+    @since(old self).ends_with("~]\n\n")
+  }
 
   match stroke {
     :nothing => {}

@@ -124,6 +124,17 @@ test "a signal that stops early ends with a gap mark" {
   }
 }
 
+test "wherever a later bulletin stops, once it can be aligned on, there's a gap mark" {
+  bits = signal_of(route)
+  before = bits + List.filled(each(0, 7, 1000), false)
+
+  // The third pair of copies is complete at bit 120.
+  for size in 120..bits.size - 120 {
+    printed = received(before + bits[..size])
+    expect printed.starts_with("{route}\n") and printed.ends_with("~]\n\n")
+  }
+}
+
 test "every character is printed, even if each has lost a copy" (seed: Int) {
   var rng = random.new(seed), words = sender.stagger(symbols_of(route))
   for at in first_text_symbol..words.size / 2 - 6 {
