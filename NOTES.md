@@ -36,7 +36,7 @@
 - It keeps its alignment through a fade. After 32 losses or conflicts with no sure character, it
   ends the bulletin with `~`. If the signal returns, the rest prints as a new one that begins `[~`.
 - A loss in the calling signal prints its marks as a bulletin of their own, since the receiver can't
-  know that it wasn't text.
+  know that it wasn't text. If the signal stops there, once the receiver has aligned, it prints `[~]`.
 - A sign-off takes two valid end words: both copies of one symbol, or one each of two in a row.
 - A start takes both its copies, or one right after the calling signal.
 - A number includes the word after its last figure on the same line, such as a position's N, S, E

@@ -19,7 +19,7 @@ pub type Page {
   claim @is_line_blank == ends_blank(@text)
   claim @has_doubt == has_mark(@text)
   claim if @in_brackets { @has_doubt and @in_bulletin }
-  claim @has_bulletin == (@in_bulletin or not @text.is_empty())
+  claim @has_bulletin == (not @text.is_empty())
 
 pub spec fn has_mark(text: [u8]) -> Bool {
   text.any(character => character is '[' | ']' | '?' | '_' | '~')
@@ -90,8 +90,8 @@ pub fn Page.print(edit self, stroke: Stroke, edit out: List<u8>) {
     // the text that follows begins with a gap mark.
     :unseen => if @in_bulletin { @set_brackets(true, edit out) }
     :start => {
-      @cut(edit out)
-      @open()
+      if @in_bulletin { @cut(edit out) }
+      @in_bulletin = true
     }
     :end => @close(edit out)
     :cut => @cut(edit out)
@@ -102,7 +102,7 @@ fn Page.put(edit self, character: Flagged, is_flagged: Bool, edit out: List<u8>)
   proved require if character is '?' | '_' | '~' { is_flagged }
 
   if not @in_bulletin {  // Its start was missed, and maybe some text too.
-    @open()
+    @in_bulletin = true
     @set_brackets(true, edit out)
     if character != gap_mark { @write(gap_mark, edit out) }
   }
@@ -120,6 +120,7 @@ fn Page.write(edit self, character: u8, edit out: List<u8>) {
 
   out.push(character)
   @text = proof_only(@text + [character])
+  @has_bulletin = true
   @in_line = character != '\n'
   if character != ' ' { @is_line_blank = character == '\n' }
   if character is '[' | ']' {
@@ -136,14 +137,9 @@ fn Page.set_brackets(edit self, is_wanted: Bool, edit out: List<u8>) {
   }
 }
 
-fn Page.open(edit self) {
-  @in_bulletin = true
-  @has_bulletin = true
-}
-
-// Ends a bulletin whose sign-off wasn't heard.
+// Ends a bulletin whose sign-off wasn't heard, even if none of its text was either.
 fn Page.cut(edit self, edit out: List<u8>) {
-  if @in_bulletin { @put(gap_mark, is_flagged: true, edit out) }
+  @put(gap_mark, is_flagged: true, edit out)
   @close(edit out)
 }
 

@@ -6,7 +6,7 @@ fn printed(strokes: [Stroke]) -> Text {
 }
 
 test "a blank line follows each bulletin" {
-  expect printed([:start, :plain('A'), :plain('\n'), :end, :end, :start, :plain('B'), :end, :cut])
+  expect printed([:start, :plain('A'), :plain('\n'), :end, :end, :start, :plain('B'), :end])
     == "A\n\nB\n\n"
 }
 
@@ -23,6 +23,7 @@ test "a doubt that prints nothing leaves empty brackets" {
 test "a missed start or end leaves a gap mark" {
   expect printed([:plain('8'), :end]) == "[~]8\n\n"
   expect printed([:start, :plain('7'), :cut]) == "7[~]\n\n"
+  expect printed([:start, :plain('7'), :end, :cut]) == "7\n\n[~]\n\n"
   expect printed([:start, :plain('7'), :start, :plain('A')]) == "7[~]\n\nA"
 }
 

@@ -191,7 +191,7 @@ pub fn Receiver.hear(edit self, bit: Bool) -> Stroke {
 // Call this when the signal ends, to get what's still in the delay line.
 pub fn Receiver.finish(edit self, print: fn(Stroke)) {
   for _ in 0..draining_bits { print(@hear(false)) }
-  print(:cut)
+  if @aligner.countdown is not none { print(:cut) }  // A sign-off would have ended the alignment.
 }
 
 // Whether the receiver is aligned, and the next bit brings a pair of copies to the merge.

@@ -26,7 +26,7 @@ pub type Stroke =
   | unseen  // a doubtful symbol that prints nothing, but may have taken a character's place
   | start   // a bulletin begins
   | end     // it ends
-  | cut     // the signal is gone
+  | cut     // the signal is gone, with no sign-off
 
 // A number takes in the word after its last figure, which in a position is the N, S, E or W, and
 // the space that ends that word.
