@@ -129,8 +129,12 @@ pub fn Receiver.hear(edit self, bit: Bool) -> Stroke {
     @line.differing_bits() <= 1
   }
 
-  claim if (old self).is_due() and ends_in_number(old @text) and not @teleprinter.is_flagged {
-    @line.differing_bits() <= 1 or result is :start
+  // So was whatever comes in the figures shift, since it may be in place of a number's first
+  // figure.
+  claim if (old self).is_due() and not @teleprinter.is_flagged and result is not :start {
+    if ends_in_number(old @text) or old @teleprinter.shift is :figures {
+      @line.differing_bits() <= 1
+    }
   }
 
   // The same goes for a shift to figures, for what comes up to four symbols ahead of one, and for a
