@@ -7,13 +7,20 @@
   makes a valid word. So it's flagged if the signal around that copy was bad, or if it may be in a
   position and the other copy is more than one bit off. It then counts as a loss that might have
   been a shift. A shift that arrives that way takes effect, but doesn't end the flagging.
-- **Should every character that was heard only once be flagged?** Outside numbers it isn't, so that
-  a short fade heals without a trace. The price is a rare misspelled word with no mark, when two
-  brief fades hit the two copies of one letter.
-- **How far does a position reach?** The spec gives no format, so the receiver guards each number,
-  the text next to it and any letter that stands alone (see below). A word that's further off, like
-  the NORTH of `78 DEG NORTH`, is guarded only as other words are. To cover every way of writing a
-  position, it would have to flag every character that was heard only once.
+- **Should every character that was heard only once be flagged?** The spec gives no format for a
+  position, so the receiver guards each number, the text next to it and any word of one letter (see
+  below). Other words aren't guarded, so that a short fade heals without a trace. But two brief
+  fades, one on each copy, can then turn `0.4 KT SW` into `0.4 KT SE`, or `15 MIN N` into
+  `15 MIN NE`, with no mark. So can one fade that hides a slip of a whole character. Flagging every
+  lone copy that's more than a bit from the other would leave 83% of the default link's text
+  unflagged, and not 86%. The README's 68 unmarked errors would fall to 4.
+- **Should a bulletin carry a checksum?** It has none, so a slip of whole characters can't be noticed
+  if the same three or four symbols come before both of its ends. `0000 UTC` prints as `000 UTC`,
+  and 580 bits dropped from `TO 78-15.2N 015-30.5E`, `TO 78-15.2N 016-05.0E` leave just the second
+  line. That breaks rule 1. `link` slips only a bit at a time. A checksum would also expose a false
+  sign-off, which about five fades in a million make, but it would change what's on the air.
+- **Should bulletins be numbered?** The receiver can't notice one that it misses altogether. And if
+  one fade takes a sign-off and the next start, it prints the two as one, with `_` marks between.
 
 ## Rules that must always hold
 1. A fade or a slip doesn't change a position without leaving a mark.
@@ -42,8 +49,6 @@
 - A number includes the word after its last figure on the same line, such as a position's N, S, E
   or W, and the space that ends that word. The four symbols ahead of a shift to figures, and a
   word of one letter, are treated as numbers too.
-- A slip of a whole number of characters, inside a run of one repeated character, can't be noticed.
-  Nor can a bulletin that's missed altogether, so bulletins should be numbered.
 - Brackets never span a line, and a blank line follows each bulletin. A line inside one that would
   be blank gets `[]`.
 - `send` sends nothing if the text has a character that the code lacks, and names its line.

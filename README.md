@@ -53,7 +53,8 @@ For every bit that the receiver hears, in any state:
 - After either of those, a doubtful copy or a new alignment, text is flagged until a shift arrives
   that isn't itself in doubt.
 - If they aren't flagged, these were heard twice, with at most one bit of difference:
-  - a figure, and all that's printed after it on its line, through the next word of letters
+  - all that comes in the figures shift, and what follows a figure on its line, through the next
+    word of letters
   - a shift to figures, and the four symbols ahead of any copy of one that has been heard
   - a word of one letter, like the N of `15 MIN N OF`, if a copy of the symbol on each side of it
     was heard
@@ -92,9 +93,11 @@ are only tested:
 
 That a fade doesn't silently change a position is tested too. Fades and slips are tried all through
 positions in four styles, and in short positions each valid word is tried in place of each copy. It
-can't be certain, since static can imitate one copy and come within a bit of the other. And a word
-that's further from the figures, like the NORTH of `78 DEG NORTH`, can be misspelled as any other
-can.
+can't be certain:
+- Static can imitate one copy and come within a bit of the other.
+- A word that's further from the figures can be misspelled as any other can, so the SW of
+  `0.4 KT SW` can print as SE.
+- A slip of whole characters can go unnoticed where the text repeats, so `0000` can print as `000`.
 
 ## Measurements
 This is what becomes of 9.5 million characters of route bulletins, with positions in four styles.
@@ -107,6 +110,6 @@ Each bulletin is counted by its first unmarked error.
 | `--fade-every 300 --fade-length 8` | 81% | 50 | 4 |
 | `--flip-every 30 --slip-every 0` | 34% | 15 | 2 |
 
-The receiver decodes about 100 million bits a second. To measure all that again, run:
+The receiver decodes about 90 million bits a second. To measure all that again, run:
 
     stet build slow/measure.stet -o tmp/measure && tmp/measure
