@@ -14,11 +14,12 @@
   `15 MIN NE`, with no mark. So can one fade that hides a slip of a whole character. Flagging every
   lone copy that's more than a bit from the other would leave 83% of the default link's text
   unflagged, and not 86%. The README's 68 unmarked errors would fall to 4.
-- **Should a bulletin carry a checksum?** It has none, so a slip of whole characters can't be noticed
-  if the same three or four symbols come before both of its ends. `0000 UTC` prints as `000 UTC`,
-  and 580 bits dropped from `TO 78-15.2N 015-30.5E`, `TO 78-15.2N 016-05.0E` leave just the second
-  line. That breaks rule 1. `link` slips only a bit at a time. A checksum would also expose a false
-  sign-off, which about five fades in a million make, but it would change what's on the air.
+- **Should a bulletin carry a checksum?** It has none, so a slip of whole characters can't be
+  noticed if the same three or four symbols come before both of its ends. `0000 UTC` prints as
+  `000 UTC`, and 580 bits dropped from the lines `TO 78-15.2N 015-30.5E` and `TO 78-15.2N 016-05.0E`
+  leave just the second. That breaks rule 1, though `link` slips only a bit at a time. A checksum
+  would also expose a false sign-off, which about five fades in a million make, but it would change
+  what's on the air.
 - **Should bulletins be numbered?** The receiver can't notice one that it misses altogether. And if
   one fade takes a sign-off and the next start, it prints the two as one, with `_` marks between.
 
@@ -49,8 +50,8 @@
 - A number includes the word after its last figure on the same line, such as a position's N, S, E
   or W, and the space that ends that word. The four symbols ahead of a shift to figures, and a
   word of one letter, are treated as numbers too.
-- Brackets never span a line, and a blank line follows each bulletin. A line inside one that would
-  be blank gets `[]`.
+- Brackets never span a line, and a blank line follows each bulletin. A line inside one that
+  would be blank gets `[]`.
 - `send` sends nothing if the text has a character that the code lacks, and names its line.
 - `receive` stops at a byte that isn't a bit or white space, after printing what it heard before it.
 - `link` puts up to 200 bits of static before and after the signal, whatever its settings.
