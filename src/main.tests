@@ -49,6 +49,25 @@ test "receive exits with 1 if anything is in doubt, or nothing was heard" with s
   })
 }
 
+// Sends `text`, and receives it with other words in some of its slots.
+fn receive_damaged(text: Str, damage: [(Int, Str)]) -> CommandResult {
+  var bits = run_command("send", input: text).stdout.replace("\n", "")
+  for (slot, word) in damage { bits = "{bits[..10 * slot]}{word}{bits[10 * slot + 10..]}" }
+  run_command("receive", input: bits)
+}
+
+const silence = "0000000000"
+
+test "two brief fades can't change a direction unmarked" with scenarios {
+  with_tool(() => {
+    // Static passes for an E in place of the W, and then in place of the shift after the N.
+    expect receive_damaged("DRIFT 0.4 KT SW", [(64, "0011011001"), (71, silence)])
+      == CommandResult { exit_code: 1, stdout: "DRIFT 0.4 KT S[E]\n\n" }
+    expect receive_damaged("78 DEG 15 MIN N", [(70, "0011011001"), (77, silence)])
+      == CommandResult { exit_code: 1, stdout: "78 DEG 15 MIN N[E]\n\n" }
+  })
+}
+
 test "receive leaves a mark if the signal stops as a bulletin is being called" with scenarios {
   with_tool(() => {
     expect run_command("receive", input: sent_bits() + sent_bits().first_bytes(250))
