@@ -122,6 +122,15 @@ pub fn Receiver.hear(edit self, bit: Bool) -> Stroke {
     @reading(old self) == :sure(@teleprinter.shift.symbol())
   }
 
+  // An unflagged character was heard twice, with at most one bit of difference. So was a shift that
+  // ends the flagging, and any that leaves no mark, since it may be in place of a character.
+  claim if result is :plain(_) { @line.differing_bits() <= 1 }
+  claim if old @teleprinter.is_flagged and not @teleprinter.is_flagged {
+    (old self).is_due() and @line.differing_bits() <= 1
+  }
+
+  claim if (old self).is_due() and result is :nothing { @line.differing_bits() <= 1 }
+
   // An unflagged figure was heard twice, with at most one bit of difference. So was all that
   // follows it, to the end of the next word of letters, shifts included.
   claim @text == old @text + characters(result)

@@ -300,6 +300,16 @@ test "one word of static can't change a word of one letter, whatever is around i
   }
 }
 
+test "one word of static can't change any text unmarked" {
+  text = each("DRIFT 0.4 KT SW\n", "78 DEG 15 MIN N\n", "DO NOT GO NORTH\n  UNLESS TOLD, OR LED\n")
+  is_first = each(true, false)
+  for at in 0..text_symbols(text) {
+    for impostor in Symbol.all {
+      expect is_honest(received_with_impostor(text, at, impostor, is_first), text)
+    }
+  }
+}
+
 test "static that passes for a start or an end doesn't split a bulletin" {
   impostor = each(Symbol.start, Symbol.end)
   text = "HOLD AT 78-15.2N 015-30.5E UNTIL 0600 UTC\n"
