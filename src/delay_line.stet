@@ -29,12 +29,12 @@ type Age = Int where 0 <= it < 2 * half_words
 
 // What the two copies of one symbol add up to.
 pub type Reading =
-  | sure(Symbol)   // both copies agree, or the only valid one has enough witnesses
-  | shaky(Symbol)  // the only valid copy has too few, or there are signs of a slip
+  | sure(Symbol)   // both copies agree, or the only valid one is borne out
+  | shaky(Symbol)  // the only valid copy isn't, or there are signs of a slip
   | conflict       // both are valid, and they differ
   | lost           // neither is valid
 
-// What has led up to a symbol, which decides how far a lone copy of it is trusted.
+// What has led up to a symbol, which decides how far a lone start or end is trusted.
 // Both hold if a bulletin broke off in a number, and the next one is about to start.
 pub data Context { is_in_number: Bool = false, follows_calling: Bool = false }
 
@@ -74,24 +74,17 @@ fn DelayLine.word(self, age: Age, offset: Offset = 0) -> Word {
 
 // The copies of the symbol that's due to be merged, or of one that many symbols after it.
 pub fn DelayLine.first_copy(self, ahead: Int = 0) -> Symbol? {
-  require -1 <= ahead <= 4
+  require 0 <= ahead <= 1
   claim result == decode(@word(9 - 2 * ahead))
 
   decode(@word(first_age - 2 * ahead))
 }
 
 pub fn DelayLine.second_copy(self, ahead: Int = 0) -> Symbol? {
-  require -1 <= ahead <= 1
+  require 0 <= ahead <= 1
   claim result == decode(@word(2 - 2 * ahead))
 
   decode(@word(second_age - 2 * ahead))
-}
-
-// Whether the line holds a copy of `symbol`, that many symbols after the one that's due.
-fn DelayLine.shows(self, symbol: Symbol, ahead: Int) -> Bool {
-  require -1 <= ahead <= 4
-
-  @first_copy(ahead) == symbol or (ahead <= 1 and @second_copy(ahead) == symbol)
 }
 
 pub fn DelayLine.differing_bits(self) -> Int {
@@ -100,7 +93,7 @@ pub fn DelayLine.differing_bits(self) -> Int {
   (@word(first_age) ^ @word(second_age)).count_ones()
 }
 
-// In a number, a lone copy is trusted only if the other copy is just one bit away from it.
+// A lone copy of a character or a shift is trusted only if the other copy is one bit away from it.
 pub fn DelayLine.merge(self, context: Context) -> Reading {
   claim match (@first_copy(), @second_copy()) {
     (some(one), some(other)) => if one == other {
@@ -113,9 +106,8 @@ pub fn DelayLine.merge(self, context: Context) -> Reading {
   }
 
   claim if @shows_slip() { result is not :sure(_) }
-  claim if context.is_in_number and result is :sure(symbol) and symbol is not :start {
-    @differing_bits() <= 1
-  }
+  claim if result is :sure(symbol) and symbol is not :start | :end { @differing_bits() <= 1 }
+  claim if result is :sure(:end) and context.is_in_number { @differing_bits() <= 1 }
 
   // Static that passes for a lone copy isn't trusted, if the fade also spoiled the words between.
   claim if @first_copy() != @second_copy() and every age in 3..9 { decode(@word(age)) is none } {
@@ -158,7 +150,7 @@ fn DelayLine.seems_swapped(self) -> Bool {
 
 // One word of static in 32 is valid, so a lone copy isn't enough by itself. But a fade that reaches
 // both copies spoils the words between them too, and so leaves too few witnesses. The neighbors
-// can't reveal two brief fades, one on each copy, so a position asks for more.
+// can't reveal two brief fades, one on each copy, so text also needs the other copy to be close.
 fn DelayLine.judge_lone(self, symbol: Symbol, age: Age, context: Context) -> Reading {
   require age == first_age or age == second_age
 
@@ -166,27 +158,21 @@ fn DelayLine.judge_lone(self, symbol: Symbol, age: Age, context: Context) -> Rea
 
   // A false start or end would pass half a bulletin off as whole. A real start follows the calling
   // signal, and a real sign-off repeats its symbol.
-  if symbol is :start and not context.follows_calling { return :shaky(symbol) }
-  if symbol is :end and not @shows(:end, ahead: 1) { return :shaky(symbol) }
-
   is_near_miss = @differing_bits() == 1
-  if not is_near_miss and @may_be_in_position(symbol, context) { return :shaky(symbol) }
+  is_plausible = match symbol {
+    :start => context.follows_calling
+    :end => @is_end_next() and (is_near_miss or not context.is_in_number)
+    else => is_near_miss
+  }
+
+  if not is_plausible { return :shaky(symbol) }
 
   neighbors = [age - 2, age - 1, age + 1, age + 2]
   valid = neighbors.count(neighbor => decode(@word(neighbor)) is not none)
   if valid + Int(is_near_miss) >= witnesses_needed { :sure(symbol) } else { :shaky(symbol) }
 }
 
-// A reader can see that a word is misspelled, but not that the N of N78 or of 15 MIN N is wrong.
-fn DelayLine.may_be_in_position(self, symbol: Symbol, context: Context) -> Bool {
-  if symbol is :start { return false }
-  if context.is_in_number { return true }
-  if symbol is :end { return false }
-
-  leads_to_number = [0, 1, 2, 3, 4].any(ahead => @shows(:figures, ahead))
-  begins_word = @shows(:space, -1) or @shows(:new_line, -1) or @shows(:letters, -1)
-  leads_to_number or (begins_word and @shows(:letters, ahead: 1))
-}
+fn DelayLine.is_end_next(self) -> Bool { @first_copy(1) is :end or @second_copy(1) is :end }
 
 // Counts the valid words among five in a row, the last of which ended `offset` bits ago.
 pub fn DelayLine.valid_words(self, offset: Offset) -> Int {

@@ -35,24 +35,35 @@ test "copies agree, conflict or are lost, whatever is around them" {
   expect merged(word_a ^ 1, word_a ^ 2, spoiled) == :lost
 }
 
-test "a lone copy is sure if its own neighbors are valid" {
-  expect merged(word_a, 0, [5, 6, 7, 8, 10, 11]) == :sure(:a)
-  expect merged(0, word_a, [0, 1, 3, 4, 5, 6]) == :sure(:a)
-  expect merged(word_a, 0, [each(0, 1, 3, 4)]) == :shaky(:a)
-  expect merged(0, word_a, [each(7, 8, 10, 11)]) == :shaky(:a)
+test "a lone copy of a character or a shift is trusted only if the other is one bit off" {
+  symbol = each(Symbol.all.filter(symbol => symbol is not :start | :end))
+  context = each(in_words, in_number)
+  expect merged(symbol.word, symbol.word, context: context) == :sure(symbol)
+  for other in 0..1024 {
+    if decode(u16(other)) is not none { continue }
+    is_one_bit_off = (symbol.word ^ u16(other)).count_ones() == 1
+    expected: Reading = if is_one_bit_off { :sure(symbol) } else { :shaky(symbol) }
+    expect merged(symbol.word, u16(other), context: context) == expected
+    expect merged(u16(other), symbol.word, context: context) == expected
+  }
 }
 
-test "a copy that's one bit off makes up for one bad neighbor, but not for two" {
-  expect merged(word_a, word_a ^ 1, [3]) == :sure(:a)
-  expect merged(word_a, word_a ^ 3, [3]) == :shaky(:a)
-  expect merged(word_a, word_a ^ 1, [3, 4]) == :shaky(:a)
+test "a lone copy that's one bit off may have one bad neighbor, but not two" {
+  context = each(in_words, in_number)
+  expect merged(word_a, word_a ^ 1, [each(0, 1, 3, 4), 5, 6, 7, 8, 10, 11], context) == :sure(:a)
+  expect merged(word_a ^ 1, word_a, [each(7, 8, 10, 11), 0, 1, 3, 4, 5, 6], context) == :sure(:a)
+  expect merged(word_a, word_a ^ 1, [3, 4], context) == :shaky(:a)
+  expect merged(word_a ^ 1, word_a, [7, 11], context) == :shaky(:a)
+  expect merged(word_a, word_a ^ 3, [3], context) == :shaky(:a)
 }
 
-test "in a number, a lone copy is trusted only if the other is one bit off" {
-  expect merged(word_a, word_a, context: in_number) == :sure(:a)
-  expect merged(word_a ^ 1, word_a, context: in_number) == :sure(:a)
-  expect merged(word_a ^ 3, word_a, context: in_number) == :shaky(:a)
-  expect merged(word_a, word_a ^ 1, [3, 4], context: in_number) == :shaky(:a)
+test "a lone start that's further off is sure if its own neighbors are valid" {
+  start = Symbol.start.word
+  calling = Context { follows_calling: true }
+  expect merged(start, 0, [5, 6, 7, 8, 10, 11], calling) == :sure(:start)
+  expect merged(0, start, [0, 1, 3, 4, 5, 6], calling) == :sure(:start)
+  expect merged(start, 0, [each(0, 1, 3, 4)], calling) == :shaky(:start)
+  expect merged(0, start, [each(7, 8, 10, 11)], calling) == :shaky(:start)
 }
 
 test "a lone start is sure only after the calling signal" {
@@ -63,16 +74,33 @@ test "a lone start is sure only after the calling signal" {
   expect merged(start, other, context: each(in_words, in_number)) == :shaky(:start)
 }
 
+// Valid words, with an end for the first copy.
+fn words_with_end() -> List<Word> {
+  var words = List.filled(12, Symbol.x.word)
+  words[2] = Symbol.end.word
+  words[3] = word_a  // A line of nothing but X would also agree with the copies swapped.
+  words
+}
+
 test "a lone end is sure only if the next symbol has an end too" {
   end = Symbol.end.word
-  var words = List.filled(12, Symbol.x.word)
-  words[2] = end
-  words[3] = word_a  // A line of nothing but X would also agree with the copies swapped.
+  var words = words_with_end()
   words[9] = each(0, end ^ 1)
   expect line_of(words).merge(in_words) == :shaky(:end)
 
   words[each(4, 11)] = end
   expect line_of(words).merge(in_words) == :sure(:end)
+}
+
+test "in a number, a lone end also needs its other copy to be one bit off" {
+  end = Symbol.end.word
+  var words = words_with_end()
+  words[each(4, 11)] = end
+  words[9] = end ^ 1
+  expect line_of(words).merge(in_number) == :sure(:end)
+
+  words[9] = each(0, end ^ 3)
+  expect line_of(words).merge(in_number) == :shaky(:end)
 }
 
 test "valid words are counted among the last five, at any offset" {

@@ -131,27 +131,11 @@ pub fn Receiver.hear(edit self, bit: Bool) -> Stroke {
 
   claim if (old self).is_due() and result is :nothing { @line.differing_bits() <= 1 }
 
-  // An unflagged figure was heard twice, with at most one bit of difference. So was all that
-  // follows it, to the end of the next word of letters, shifts included.
+  // So was a sign-off that would cut a number short: in the figures shift, or after a figure, up to
+  // the end of the next word of letters.
   claim @text == old @text + characters(result)
-  claim if result is :plain(printed) and (is_figure(printed) or ends_in_number(old @text)) {
+  claim if result is :end and (ends_in_number(old @text) or old @teleprinter.shift is :figures) {
     @line.differing_bits() <= 1
-  }
-
-  // So was whatever comes in the figures shift, since it may be in place of a number's first
-  // figure.
-  claim if (old self).is_due() and not @teleprinter.is_flagged and result is not :start {
-    if ends_in_number(old @text) or old @teleprinter.shift is :figures {
-      @line.differing_bits() <= 1
-    }
-  }
-
-  // The same goes for a shift to figures, for what comes up to four symbols ahead of one, and for a
-  // word of one letter, which has a space, a line end or a shift before it, and a shift after it.
-  claim if (old self).is_due() and not @teleprinter.is_flagged and result is not :start | :end {
-    precedes_figures = any ahead in 0..=4 { @has_copy(:figures, ahead) }
-    begins_word = @has_copy(:space, -1) or @has_copy(:new_line, -1) or @has_copy(:letters, -1)
-    if precedes_figures or (begins_word and @has_copy(:letters, 1)) { @line.differing_bits() <= 1 }
   }
 
   // One word can't sign a bulletin off, and two that agree do, unless a slip shows.
@@ -241,12 +225,6 @@ spec fn ends_in_number(text: [u8]) -> Bool {
   before = text[..text.size - 1]
   if last == '\n' or (last == ' ' and ends_in_letter(before)) { return false }
   is_figure(last) or ends_in_number(before)
-}
-
-// Whether a copy of `symbol` has been heard, that many symbols after the one that's due.
-spec fn Receiver.has_copy(self, symbol: Symbol, ahead: Int) -> Bool {
-  (-1 <= ahead <= 4 and @line.first_copy(ahead) == symbol)
-    or (-1 <= ahead <= 1 and @line.second_copy(ahead) == symbol)
 }
 
 // How many copies of the symbol that's due, and of the next one, are the end symbol.

@@ -208,7 +208,34 @@ test "two losses don't move the word boundaries, even in a run of one character"
   }
 }
 
-test "a dropout of 41 bits costs no character, and among letters leaves no trace" {
+// What should be printed if the signal of `text` is heard as `bits`, where each symbol keeps a copy
+// that has valid words around it.
+fn marked_text(text: Str, bits: [Bool]) -> Text {
+  clean = signal_of(text)
+  symbols = symbols_of(text)
+  var page = Page.new(), out = List<u8>(), shift = code.Shift.letters, is_flagged = false
+  page.print(:start, edit out)
+  for at in first_text_symbol..symbols.size - 6 {
+    var wrong_bits = 0
+    for slot in [2 * at, 2 * at + 7] {
+      for bit in 10 * slot..10 * slot + 10 { wrong_bits += Int(bits[bit] != clean[bit]) }
+    }
+
+    if wrong_bits > 1 { is_flagged = true }
+    if symbols[at].character(shift) is some(character) {
+      page.print(if is_flagged { :flagged(character) } else { :plain(character) }, edit out)
+    } else {
+      shift = if symbols[at] is :figures { :figures } else { :letters }
+      is_flagged = wrong_bits > 1
+      if is_flagged { page.print(:unseen, edit out) }
+    }
+  }
+
+  page.print(:end, edit out)
+  out.utf8_lossy()
+}
+
+test "a dropout of 41 bits costs no character, and flags only from a spoiled copy to a good shift" {
   text = each(route, "HOLD AT THE ICE EDGE\n")
   clean = signal_of(text)
   for start in 100..clean.size - 41 {
@@ -216,7 +243,7 @@ test "a dropout of 41 bits costs no character, and among letters leaves no trace
     bits[start..start + 41].fill(false)
     printed = received(bits)
     expect without_brackets(printed) == "{text}\n"
-    if text != route { expect printed == "{text}\n" }
+    expect printed == marked_text(text, bits)
   }
 }
 
@@ -326,7 +353,11 @@ test "static that passes for a start or an end doesn't split a bulletin" {
 test "static that passes for a line end doesn't split a bulletin" {
   // Symbol 15 is the shift ahead of the line end.
   expect received_with_impostor("PROCEED NORTH\nUNLESS ICE CLOSES", 15, :new_line)
-    == "PROCEED NORTH\n[]\nUNLESS ICE CLOSES\n\n"
+    == "PROCEED NORTH[]\n[]\n[UNLESS] ICE CLOSES\n\n"
+
+  // Symbol 34 is that shift in the route. Here the static is close enough to be believed.
+  expect received_with(34, Symbol.new_line.word, Symbol.new_line.word ^ 1)
+    == "HOLD AT 78-15.2N 015-30.5E\n[]\nTHEN STEER 042\n\n"
 }
 
 test "no word of static, anywhere, makes two bulletins of one" {

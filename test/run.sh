@@ -14,7 +14,7 @@ code=0
 "$PROGRAM" link signal | "$PROGRAM" receive > printed || code=$?
 test "$code" -eq 1
 grep -vF '[' printed > believed
-test "$(grep -c HOLD believed)" -gt 8150  # Flagging everything would pass the next check.
+test "$(grep -c HOLD believed)" -gt 7919  # Flagging everything would pass the next check.
 if grep -vxFf text believed; then
   echo "those lines were never sent"
   exit 1
