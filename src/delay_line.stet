@@ -109,6 +109,17 @@ pub fn DelayLine.merge(self, context: Context) -> Reading {
   claim if result is :sure(symbol) and symbol is not :start | :end { @differing_bits() <= 1 }
   claim if result is :sure(:end) and context.is_in_number { @differing_bits() <= 1 }
 
+  // A lone character or shift that's one bit from its other copy is trusted, unless a slip shows or
+  // two of the four words around it are spoiled.
+  claim if @differing_bits() == 1 and not @shows_slip() {
+    match (@first_copy(), @second_copy()) {
+      (some(:start | :end), _) | (_, some(:start | :end)) => true
+      (some(only), none) => (result == :sure(only)) == (@spoiled_around(9) < 2)
+      (none, some(only)) => (result == :sure(only)) == (@spoiled_around(2) < 2)
+      else => true
+    }
+  }
+
   // Static that passes for a lone copy isn't trusted, if the fade also spoiled the words between.
   claim if @first_copy() != @second_copy() and every age in 3..9 { decode(@word(age)) is none } {
     result is not :sure(_)
@@ -121,6 +132,12 @@ pub fn DelayLine.merge(self, context: Context) -> Reading {
     (none, some(second)) => @judge_lone(second, second_age, context)
     (none, none) => :lost
   }
+}
+
+spec fn DelayLine.spoiled_around(self, age: Int) -> Int {
+  require 2 <= age <= 9
+
+  [-2, -1, 1, 2].count(step => decode(@word(age + step)) is none)
 }
 
 // Whether the latest words make better sense at another alignment. Copies that agree don't rule

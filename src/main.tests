@@ -68,6 +68,32 @@ test "two brief fades can't change a direction unmarked" with scenarios {
   })
 }
 
+test "a lone copy in a plain word is flagged, unless the other is one bit off" with scenarios {
+  with_tool(() => {
+    // Slot 39 has the second copy of the first O, which is 1000011110.
+    expect receive_damaged("PROCEED NORTH SLOWLY", [(39, "0100011110")])
+      == CommandResult { exit_code: 1, stdout: "PR[OCEED] NORTH SLOWLY\n\n" }
+    expect receive_damaged("PROCEED NORTH SLOWLY", [(39, "0000011110")])
+      == CommandResult { stdout: "PROCEED NORTH SLOWLY\n\n" }
+  })
+}
+
+test "a lone shift or line end flags the text up to the next shift" with scenarios {
+  with_tool(() => {
+    expect receive_damaged("PROCEED NORTH SLOWLY", [(42, silence)])
+      == CommandResult { exit_code: 1, stdout: "PROCEED[ NORTH] SLOWLY\n\n" }
+    expect receive_damaged("PROCEED NORTH\nUNLESS ICE CLOSES", [(65, silence)])
+      == CommandResult { exit_code: 1, stdout: "PROCEED NORTH[]\n[UNLESS] ICE CLOSES\n\n" }
+  })
+}
+
+test "a lone start and a lone end leave no mark" with scenarios {
+  with_tool(() => {
+    expect receive_damaged("PROCEED NORTH SLOWLY", [(24, silence), (76, silence)])
+      == CommandResult { stdout: "PROCEED NORTH SLOWLY\n\n" }
+  })
+}
+
 test "receive leaves a mark if the signal stops as a bulletin is being called" with scenarios {
   with_tool(() => {
     expect run_command("receive", input: sent_bits() + sent_bits().first_bytes(250))
