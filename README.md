@@ -37,7 +37,7 @@ the signal arrives, and exits with 1 if it marked anything or heard no bulletin.
 
 ## What the marks can't tell you
 Some damage looks just like a good signal, so no receiver could mark it. Bulletins carry no
-checksum, and the sender doesn't number them. Even if you see no mark:
+checksum, and the sender doesn't number them. So keep in mind:
 - **Text can be missing.** A slip of whole characters in text that repeats can drop text with no
   mark, even a whole waypoint. `0000 UTC` can print as `000 UTC`. Such a slip can also repeat text.
 - **A bulletin can end too soon.** Static can, rarely, fake a sign-off.
