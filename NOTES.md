@@ -18,15 +18,21 @@ None.
    text is flagged until a shift arrives that isn't itself in doubt.
 5. A clean signal prints just what was sent, whichever bit it starts on.
 6. After a slip, the receiver finds the alignment again by itself.
-7. Decoding takes a few dozen bytes of state, however long the signal is.
+7. Decoding takes a few dozen bytes of state, however long the signal is. `combine` has no such
+   limit.
 8. One word of static never makes part of a bulletin look like a whole one.
 9. No character is printed unflagged unless it was heard twice, with at most one bit of difference.
    The same goes for a shift that ends the flagging.
 10. One wrong bit in an otherwise clean bulletin leaves no mark.
+11. Nothing is printed as confirmed unless its number and text match a seal that was heard.
+12. No character is made up to fit a check. Each was heard at its place in some copy, in either
+    shift.
+13. A sealed bulletin that crosses a clean link is always confirmed.
 
 ## Other rules
 - A doubtful shift still takes effect.
-- A bulletin has no checksum, and the sender doesn't number it.
+- A bulletin has a number and a check only if it's sent with `--number`. To `receive`, a seal is
+  ordinary text.
 - The receiver aligns on three agreeing pairs of copies, and prints from the third. So a slip or a
   late start costs a few characters.
 - It takes two conflicts to make it swap first and second copies. Losses never do. It keeps its
@@ -52,3 +58,12 @@ None.
 - `send` sends nothing if the text has a character that the code lacks, and names its line.
 - `receive` stops at a byte that isn't a bit or white space, after printing what it heard before it.
 - `link` puts up to 200 bits of static before and after the signal, whatever its settings.
+- Anything shaped like a seal counts as one, even in the middle of a line, with more digits after
+  it, or with a number or a check that `send` never makes, such as 000.
+- A seal is wholly outside brackets if each of its characters is. A `[` that isn't closed lasts to
+  the end of its line.
+- `combine` confirms only text that `send` could have sealed: one or more whole lines, with no blank
+  line, mark or seal.
+- Two different texts that match the same seal are both confirmed, if each has a whole copy.
+- Only a line with nothing on it separates copies. A tab or a carriage return is a character that
+  `receive` never prints. If the log's last line has no line end, `combine` adds one.
