@@ -14,11 +14,18 @@ import ./signal
 data Options { command: Command }
 
 type Command =
-  | send(Input)        // turn text into a signal
+  | send(SendOptions)  // turn text into a signal
   | link(LinkOptions)  // pass a signal through a simulated radio link
   | receive(Input)     // print the bulletins in a signal, with doubts marked
 
 data Input { file: cli.File? }
+
+data SendOptions {
+  file: cli.File?,
+  repeat: Repeats = 1,  // how many times to send the whole series
+}
+
+type Repeats = Int where 1 <= it <= 9
 
 data LinkOptions {
   file: cli.File?,
@@ -31,6 +38,7 @@ data LinkOptions {
 
 Options is cli.Cli { command as "COMMAND" }
 Input is cli.Cli { file as "FILE" }
+SendOptions is cli.Cli { file as "FILE" }
 LinkOptions is cli.Cli { file as "FILE" }
 
 const doubtful: u8 = 1
@@ -41,16 +49,18 @@ fn report(exit_code: u8, message: Str) -> u8 {
 }
 
 // Nothing is sent unless all of the text can be.
-fn send(take input: io.Reader) -> u8 {
+fn send(take input: io.Reader, options: SendOptions) -> u8 {
   bytes = input.read_all()
   text = bytes.utf8() else return report(bad_input, "the text isn't UTF-8")
   bulletins = sender.compose(text) catch e { return report(bad_input, "{e}") }
   io.with_stdout(
-    add => for bulletin in bulletins {
-      var writer = signal.Writer.new(), out = List<u8>()
-      for word in sender.stagger(bulletin) { writer.add_word(word, edit out) }
-      writer.finish(edit out)
-      add(out)
+    add => for _ in 0..options.repeat {
+      for bulletin in bulletins {
+        var writer = signal.Writer.new(), out = List<u8>()
+        for word in sender.stagger(bulletin) { writer.add_word(word, edit out) }
+        writer.finish(edit out)
+        add(out)
+      }
     }
   )
 
@@ -124,7 +134,7 @@ fn receive(take input: io.Reader) -> u8 {
 
 fn run(command: Command) -> u8 {
   match command {
-    :send(input) => send(io.reader_or_stdin(input.file?.path()))
+    :send(options) => send(io.reader_or_stdin(options.file?.path()), options)
     :link(options) => simulate_link(io.reader_or_stdin(options.file?.path()), options)
     :receive(input) => receive(io.reader_or_stdin(input.file?.path()))
   }

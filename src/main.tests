@@ -30,6 +30,21 @@ test "send refuses what it can't send, and sends none of it" with scenarios {
   })
 }
 
+test "send repeats the whole series, from one to nine times" with scenarios {
+  with_tool(() => {
+    times = each(1, 2, 9)
+    expect run_command("send --repeat {times}", input: "A\n\nB")
+      == CommandResult { stdout: run_command("send", input: "A\n\nB").stdout.repeat(times) }
+  })
+}
+
+test "send refuses an option that's out of range" with scenarios {
+  with_tool(() => {
+    sent = run_command("send route {each("--repeat 0", "--repeat 10", "--repeat -1")}")
+    expect sent.exit_code == 2 and sent.stdout == ""
+  })
+}
+
 fn sent_bits() -> Text { run_command("send route").stdout.replace("\n", "") }
 
 test "receive prints what was sent" with scenarios {
