@@ -6,6 +6,7 @@ import system
 import ./link { Conditions, Link }
 import ./page { Page, has_mark }
 import ./receiver { Receiver }
+import ./seal { Number }
 import ./sender
 import ./signal
 
@@ -22,6 +23,7 @@ data Input { file: cli.File? }
 
 data SendOptions {
   file: cli.File?,
+  number: Number?,      // number the bulletins from this, and seal each one
   repeat: Repeats = 1,  // how many times to send the whole series
 }
 
@@ -52,7 +54,7 @@ fn report(exit_code: u8, message: Str) -> u8 {
 fn send(take input: io.Reader, options: SendOptions) -> u8 {
   bytes = input.read_all()
   text = bytes.utf8() else return report(bad_input, "the text isn't UTF-8")
-  bulletins = sender.compose(text) catch e { return report(bad_input, "{e}") }
+  bulletins = sender.compose(text, options.number) catch e { return report(bad_input, "{e}") }
   io.with_stdout(
     add => for _ in 0..options.repeat {
       for bulletin in bulletins {

@@ -40,8 +40,33 @@ test "send repeats the whole series, from one to nine times" with scenarios {
 
 test "send refuses an option that's out of range" with scenarios {
   with_tool(() => {
-    sent = run_command("send route {each("--repeat 0", "--repeat 10", "--repeat -1")}")
+    option = each("--repeat 0", "--repeat 10", "--repeat -1", "--number 0", "--number 1000")
+    sent = run_command("send route {option}")
     expect sent.exit_code == 2 and sent.stdout == ""
+  })
+}
+
+test "a seal is an ordinary line before and after the text, and repeats keep it" with scenarios {
+  with_tool(() => {
+    series =
+      "#041-3511483579\nGO 042\n#041-3511483579\n\n#042-1405478827\nHOLD\n#042-1405478827\n\n"
+    text = each("Go 042\n\nHOLD\n", "\ngo 042\r\n \r\n\nhold")
+    expect run_command("send --number 41", input: text) == run_command("send", input: series)
+    expect run_command("send --number 41 --repeat 2", input: text)
+      == run_command("send", input: series + series)
+  })
+}
+
+test "send refuses to number past 999, or to seal a seal, and sends nothing" with scenarios {
+  with_tool(() => {
+    expect run_command("send --number 998", input: "Go 042\n\nHOLD\n\n").exit_code == 0
+    expect run_command("send --number 999", input: "Go 042\n\nHOLD\n")
+      == refusal("the bulletins' numbers would go past 999")
+
+    quoting = "HOLD\n\nCANCEL #041-2726168342 NOW\n"
+    expect run_command("send --repeat 2", input: quoting).exit_code == 0
+    expect run_command("send --number 1", input: quoting)
+      == refusal("line 3: the text holds something shaped like a seal")
   })
 }
 

@@ -1,6 +1,7 @@
 // Turns text into the words that go on the air.
 
 import ./code { Shift, Symbol, Word }
+import ./seal { Number, Seal, has_seal }
 
 // How many symbols go ahead of a bulletin, for the receiver to align on.
 const calling_size = 12
@@ -16,11 +17,26 @@ Unsendable is Shown {
   }
 }
 
+pub type Unsealable = out_of_numbers | holds_seal(line_number: Int)
+
+Unsealable is Shown {
+  fn text(self) -> Text {
+    match self {
+      :out_of_numbers => "the bulletins' numbers would go past 999"
+      :holds_seal(line_number) => "line {line_number}: the text holds something shaped like a seal"
+    }
+  }
+}
+
 // A character, as the symbol that prints it and the shift that it needs. Spaces and line ends are
 // the same in both shifts.
 data Key { symbol: Symbol, shift: Shift }
 
 fn Key.is_separator(self) -> Bool { @symbol is :space | :new_line }
+
+fn Key.printed(self) -> u8 { @symbol.character(@shift) else panic("every key prints") }
+
+const line_end = Key { symbol: :new_line, shift: :letters }
 
 const keys: Map<Char, Key> = index_by_character()
 
@@ -37,25 +53,44 @@ fn index_by_character() -> Map<Char, Key> {
   index
 }
 
-// Returns the symbols of each bulletin in the text. Blank lines separate bulletins.
-pub fn compose(text: Str) -> List<List<Symbol>> {
+// Returns the symbols of each bulletin in the text. Blank lines separate bulletins. With a first
+// number, it numbers and seals them.
+pub fn compose(text: Str, first_number: Number? = none) -> List<List<Symbol>> {
   var bulletins = List<List<Symbol>>(), typed = List<Key>()
   for index, line in text.lines() {
     if line.is_blank() {
-      if not typed.is_empty() { bulletins.push(frame(typed)) }
+      add_bulletin(typed, first_number, edit bulletins)
       typed.clear()
       continue
     }
 
+    if first_number is not none and has_seal(line) { fail Unsealable.holds_seal(index + 1) }
     for character in line.chars {
       typed.push(keys.get(character) else fail Unsendable { line_number: index + 1, character })
     }
 
-    typed.push(Key { symbol: :new_line, shift: :letters })
+    typed.push(line_end)
   }
 
-  if not typed.is_empty() { bulletins.push(frame(typed)) }
+  add_bulletin(typed, first_number, edit bulletins)
   bulletins
+}
+
+fn add_bulletin(typed: [Key], first_number: Number?, edit bulletins: List<List<Symbol>>) {
+  if typed.is_empty() { return }
+  if first_number is some(first) {
+    number = Number.of(first + bulletins.size) else fail Unsealable.out_of_numbers
+    bulletins.push(frame(sealed(typed, number)))
+  } else {
+    bulletins.push(frame(typed))
+  }
+}
+
+// Puts the seal's line before the text and after it.
+fn sealed(typed: [Key], number: Number) -> List<Key> {
+  printed = Seal.of(number, typed.map(key => key.printed())).printed
+  line = printed.map(byte => keys.get(Char(byte)) else panic("the code has a seal's characters"))
+  line + [line_end] + typed + line + [line_end]
 }
 
 // Adds the calling signal, the shifts and the sign-off. Each word's shift is sent ahead of the

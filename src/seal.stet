@@ -1,0 +1,40 @@
+// A seal, such as #041-2726168342: a bulletin's number, and a check on that number and the text.
+
+import crc
+
+pub const seal_size = 15
+
+// The numbers that the sender gives out.
+pub type Number = Int where 1 <= it <= 999
+
+// A seal as it's printed, without its line end. One that was heard may have any digits at all.
+pub type Seal { pub readonly printed: List<u8> } where is_shaped(printed)
+
+pub fn is_shaped(text: [u8]) -> Bool {
+  text.size == seal_size
+    and text[0] == '#'
+    and text[1..4].all(digit => digit.is_digit())
+    and text[4] == '-'
+    and text[5..].all(digit => digit.is_digit())
+}
+
+// `text` is what `receive` would print, with every line end.
+pub fn Seal.of(number: Number, text: [u8]) -> Seal {
+  digits = number.zero_pad(3)
+  check = Int(crc.crc32(crc.crc32(0, digits), text))
+  Seal { printed: concat(["#{digits}-{check.zero_pad(10)}"]) }
+}
+
+// Returns the seal that begins at `at`, if one does.
+pub fn Seal.at(text: [u8], at: Size) -> Seal? {
+  printed = try text.slice(at, at + seal_size)
+  if is_shaped(printed) { Seal { printed } } else { none }
+}
+
+pub fn has_seal(text: [u8]) -> Bool {
+  for at in 0..text.size {
+    if Seal.at(text, at) is not none { return true }
+  }
+
+  false
+}
