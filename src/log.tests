@@ -1,0 +1,35 @@
+test "empty lines separate the printouts, which keep every other byte" {
+  expect read("\nA [B]\n \nC\n\n\n\n[~]\n\nD").map(printout => printout.printed.utf8_lossy())
+    == ["A [B]\n \nC\n", "[~]\n", "D\n"]
+  expect read(each("", "\n\n")).is_empty()
+}
+
+test "only what receive prints is read" {
+  byte = u8(each(0..256))
+  alphabet = "ABCDEFGHIJKLMNOPQRSTUVWXYZ1234567890.,-/:;()'\"+=%&#@ \n[]_?~"
+  if alphabet.bytes.has(byte) {
+    expect read(['A', byte]).size == 1
+  } else {
+    expect read(['A', byte]) fails NeverPrinted { position: 2 }
+  }
+}
+
+// Each seal that the text bears, in brackets unless it's unflagged.
+fn seals_in(text: Str) -> Text {
+  read(text)[0].sightings
+    .map(sighting => {
+      printed = sighting.seal.printed.utf8_lossy()
+      if sighting.is_unflagged { printed } else { "[{printed}]" }
+    })
+    .join(" ")
+}
+
+test seals_in {
+  "[~]#041-2726168342[_]"            => "#041-2726168342"
+  "#041-272616834[2]"                => "[#041-2726168342]"
+  "[UTC_#]041-2726168342"            => "[#041-2726168342]"
+  "#041-27[]26168342"                => "#041-2726168342"
+  "[OPEN\n#041-2726168342"           => "#041-2726168342"
+  "A#041-27261683429#042-3414020381" => "#041-2726168342 #042-3414020381"
+  "#041-27[_]26168342"               => ""
+}
