@@ -3,7 +3,9 @@
 import cli
 import io
 import system
+import ./combiner
 import ./link { Conditions, Link }
+import ./log
 import ./page { Page, has_mark }
 import ./receiver { Receiver }
 import ./seal { Number }
@@ -18,6 +20,7 @@ type Command =
   | send(SendOptions)  // turn text into a signal
   | link(LinkOptions)  // pass a signal through a simulated radio link
   | receive(Input)     // print the bulletins in a signal, with doubts marked
+  | combine(Input)     // print one confirmed copy of each sealed bulletin that receive printed
 
 data Input { file: cli.File? }
 
@@ -134,11 +137,21 @@ fn receive(take input: io.Reader) -> u8 {
   if page.has_doubt { doubtful } else { 0 }
 }
 
+fn combine(take input: io.Reader) -> u8 {
+  printouts = log.read(input.read_all())
+  summary = combiner.combine(printouts)
+  printed = summary.printed()
+  io.with_stdout(add => add(printed))
+  if printed.is_empty() { return report(doubtful, "no bulletin was heard") }
+  if summary.is_complete() { 0 } else { doubtful }
+}
+
 fn run(command: Command) -> u8 {
   match command {
     :send(options) => send(io.reader_or_stdin(options.file?.path()), options)
     :link(options) => simulate_link(io.reader_or_stdin(options.file?.path()), options)
     :receive(input) => receive(io.reader_or_stdin(input.file?.path()))
+    :combine(input) => combine(io.reader_or_stdin(input.file?.path()))
   }
 }
 

@@ -194,3 +194,121 @@ test "link refuses a negative mean, and a byte that isn't a bit" with scenarios 
     expect run_command("link route") == refusal("byte 1 of the signal isn't 0, 1 or white space")
   })
 }
+
+// Both texts are given without their last two line ends.
+fn expect_combined(heard: Str, entries: Str, exit_code: u8) {
+  with_tool(() => {
+    expect run_command("combine", input: "{heard}\n\n")
+      == CommandResult { exit_code, stdout: "{entries}\n\n" }
+  })
+}
+
+test "combine prints what's confirmed, then what isn't, then the other copies" with scenarios {
+  heard = """
+    #044-0272433896
+    ICE CLOSING
+    #044-0272433896
+
+    [~_]
+
+    #042-3662628973
+    HOLD AT 7[_-10.0]N 018-00.0E
+    #042-3662628973
+
+    #041-2726168342
+    ST[EER] 042
+    #041-2726168342
+
+    #044-0272433896
+    ICE CLOSING
+    #044-0272433896
+    """
+  entries = """
+    confirmed 041
+    STEER 042
+
+    confirmed 044
+    ICE CLOSING
+
+    not confirmed: 042 043
+
+    unconfirmed copy
+    #042-3662628973
+    HOLD AT 7[_-10.0]N 018-00.0E
+    #042-3662628973
+    """
+  expect_combined(heard, entries, exit_code: 1)
+}
+
+test "combine prints both bulletins that share a number, and a copy with no seal" with scenarios {
+  heard = """
+    #005-4189427872
+    HOLD AT 78-15.2N
+    #005-4189427872
+
+    ALL SHIPS [STOP]
+
+    #005-3189105264
+    HOLD AT 78-16.2N
+    #005-3189105264
+    """
+  entries = """
+    confirmed 005
+    HOLD AT 78-15.2N
+
+    confirmed 005
+    HOLD AT 78-16.2N
+
+    unconfirmed copy
+    ALL SHIPS [STOP]
+    """
+  expect_combined(heard, entries, exit_code: 1)
+}
+
+test "combine keeps a copy that bears a seal which isn't confirmed" with scenarios {
+  heard = """
+    #041-2726168342
+    STEER [0______~48.3]E
+    #042-3414020381
+
+    #041-2726168342
+    STEER 042
+    #041-2726168342
+    """
+  entries = """
+    confirmed 041
+    STEER 042
+
+    not confirmed: 042
+
+    unconfirmed copy
+    #041-2726168342
+    STEER [0______~48.3]E
+    #042-3414020381
+    """
+  expect_combined(heard, entries, exit_code: 1)
+}
+
+test "combine prints nothing for a character that receive never prints" with scenarios {
+  with_tool(() => {
+    expect run_command("combine", input: "#041-2726168342\nSTEER 042\n#041-2726168342\n\nstop\n\n")
+      == refusal("byte 44 of the log isn't one that receive prints")
+    expect run_command("combine x") == refusal("\"x\": no such file or folder")
+  })
+}
+
+test "combine exits with 1 if there's nothing to print" with scenarios {
+  with_tool(() => {
+    expect run_command("combine", input: each("", "[~_]\n\n"))
+      == CommandResult { exit_code: 1, stderr: "icerx: no bulletin was heard\n" }
+  })
+}
+
+test "combine reads a file, and confirms what crossed a clean link" with scenarios {
+  with_tool(() => {
+    sent = run_command("send route --number 7 --repeat 2").stdout
+    heard = run_command("link --fade-every 0 --flip-every 0 --slip-every 0", input: sent).stdout
+    scenarios.write_file("log", run_command("receive", input: heard).stdout)
+    expect run_command("combine log") == CommandResult { stdout: "confirmed 007\nHOLD AT 78N\n\n" }
+  })
+}

@@ -31,6 +31,19 @@ pub fn Seal.at(text: [u8], at: Size) -> Seal? {
   if is_shaped(printed) { Seal { printed } } else { none }
 }
 
+pub fn Seal.number(self) -> Int {
+  @printed[1..4].parse_digits(10) else panic("a seal has digits there")
+}
+
+pub fn Seal.check(self) -> Int {
+  @printed[5..].parse_digits(10) else panic("a seal has digits there")
+}
+
+// The CRC-32 of the number's digits, which the text's carries on from.
+pub fn Seal.crc_of_number(self) -> u32 { crc.crc32(0, @printed[1..4]) }
+
+pub fn Seal.matches(self, text: [u8]) -> Bool { Int(crc.crc32(@crc_of_number(), text)) == @check() }
+
 pub fn has_seal(text: [u8]) -> Bool {
   for at in 0..text.size {
     if Seal.at(text, at) is not none { return true }

@@ -1,0 +1,18 @@
+// A confirmed bulletin. The only way to make one is to pass the check.
+
+import ./log { is_mark }
+import ./seal { Seal, has_seal }
+
+pub type Bulletin { pub readonly seal: Seal, pub readonly text: List<u8> }
+
+pub fn Bulletin.confirm(seal: Seal, text: [u8]) -> Bulletin? {
+  if seal.matches(text) and is_sendable(text) { Bulletin { seal, text } } else { none }
+}
+
+// Whether it's whole lines that the sender would seal as one bulletin.
+fn is_sendable(text: [u8]) -> Bool {
+  lines = text.strip_suffix("\n") else return false
+  lines.split('\n').all(line => not line.trim().is_empty())
+    and not text.any(byte => is_mark(byte))
+    and not has_seal(text)
+}

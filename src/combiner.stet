@@ -1,0 +1,83 @@
+// Works out which bulletins a log confirms, and what's left over.
+
+import ./bulletin { Bulletin }
+import ./log { Printout }
+import ./seal { Seal, seal_size }
+
+pub type Summary {
+  confirmed: List<Bulletin>,
+  missing: List<Int>,        // the numbers that have no confirmed bulletin
+  leftover: List<List<u8>>,  // the copies that are still worth reading
+}
+
+pub fn combine(printouts: [Printout]) -> Summary {
+  confirmed = confirm(printouts)
+  seals = Set.of(confirmed.map(bulletin => bulletin.seal))
+  Summary {
+    confirmed: confirmed.sorted_by(bulletin => bulletin.seal.number()),
+    missing: missing_numbers(confirmed, printouts),
+    leftover: printouts
+      .filter(printout => not is_settled(printout, seals))
+      .map(printout => printout.printed),
+  }
+}
+
+// Returns the bulletins in the order that their seals first appear.
+fn confirm(printouts: [Printout]) -> List<Bulletin> {
+  // A check can be the same for two texts, so a seal may have more than one bulletin.
+  var by_seal = Map<Seal, List<Bulletin>>()
+  for printout in printouts {
+    for index, sighting in printout.sightings {
+      edit bulletins = by_seal.get_or_insert(sighting.seal, [])
+      if whole_copy(printout, index) is some(bulletin) { bulletins.push_unique(bulletin) }
+    }
+  }
+
+  by_seal.values().flatten()
+}
+
+// Returns the bulletin between a sighting and the next, if it's right as it stands.
+fn whole_copy(printout: Printout, index: Size) -> Bulletin? {
+  opening = printout.sightings[index]
+  closing = try printout.sightings.get(index + 1)
+  if closing.seal != opening.seal { return none }
+  between = printout.text[opening.at + seal_size..closing.at]
+  Bulletin.confirm(opening.seal, try between.strip_prefix("\n"))
+}
+
+fn missing_numbers(confirmed: [Bulletin], printouts: [Printout]) -> List<Int> {
+  numbers = confirmed.map(bulletin => bulletin.seal.number())
+  believed = numbers + printouts.flat_map(printout => {
+    printout.sightings.filter(seen => seen.is_unflagged).map(seen => seen.seal.number())
+  })
+
+  lowest = believed.min() else return []
+  highest = believed.max() else return []
+  List
+    .filled_by(highest - lowest + 1, offset => lowest + offset)
+    .filter(number => not numbers.has(number))
+}
+
+// Whether a copy has nothing to add to the bulletins with those seals.
+fn is_settled(printout: Printout, confirmed: Set<Seal>) -> Bool {
+  if printout.sightings.is_empty() { return printout.has_only_marks() }
+  printout.sightings.all(sighting => confirmed.has(sighting.seal))
+}
+
+pub fn Summary.is_complete(self) -> Bool {
+  not @confirmed.is_empty() and @missing.is_empty() and @leftover.is_empty()
+}
+
+pub fn Summary.printed(self) -> List<u8> {
+  var out = List<u8>()
+  for bulletin in @confirmed {
+    out.append(concat(["confirmed {bulletin.seal.number().zero_pad(3)}\n", bulletin.text, "\n"]))
+  }
+
+  if not @missing.is_empty() {
+    out.extend("not confirmed: {@missing.map(number => number.zero_pad(3)).join(" ")}\n\n")
+  }
+
+  for printed in @leftover { out.append(concat(["unconfirmed copy\n", printed, "\n"])) }
+  out
+}
