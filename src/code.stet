@@ -73,6 +73,21 @@ pub fn Symbol.character(self, shift: Shift) -> u8? {
   }
 }
 
+const symbols_by_character: [Symbol?; 256] = index_by_character()
+
+fn index_by_character() -> [Symbol?; 256] {
+  var symbols: [Symbol?; 256] = [none; 256]
+  for symbol in Symbol.all {
+    if symbol.letter is some(letter) { symbols[letter] = symbol }
+    if symbol.figure is some(figure) { symbols[figure] = symbol }
+  }
+
+  symbols
+}
+
+// Returns the symbol that prints a character, in one shift or the other.
+pub fn symbol_of(character: u8) -> Symbol? { symbols_by_character[character] }
+
 pub fn Shift.symbol(self) -> Symbol {
   match self {
     :letters => :letters

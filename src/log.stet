@@ -1,7 +1,7 @@
 // Reads what `receive` printed. A printout is one copy of a bulletin, or whatever else stands
 // between two empty lines.
 
-import ./code { Symbol }
+import ./code { symbol_of }
 import ./seal { Seal, seal_size }
 import ./teleprinter { conflict_mark, gap_mark, lost_mark }
 
@@ -29,12 +29,8 @@ pub fn is_mark(byte: u8) -> Bool {
   byte == '[' or byte == ']' or byte == conflict_mark or byte == lost_mark or byte == gap_mark
 }
 
-const printable = ascii_set_where(
-  byte => is_mark(byte) or Symbol.all.any(symbol => symbol.letter == byte or symbol.figure == byte)
-)
-
 pub fn read(log: [u8]) -> List<Printout> {
-  if log.find_where(byte => not printable.has(byte)) is some(at) {
+  if log.find_where(byte => symbol_of(byte) is none and not is_mark(byte)) is some(at) {
     fail NeverPrinted { position: at + 1 }
   }
 
