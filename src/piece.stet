@@ -19,6 +19,9 @@ pub fn Cell.character(self) -> u8? {
 
 pub fn Cell.is_sure(self) -> Bool { @sound is :heard(_) and not @is_flagged }
 
+// What a copy has at a place that falls between this cell and its next.
+pub fn Cell.filler(self) -> Cell { Cell { sound: :nothing, after: @after } }
+
 // A stretch of a printout, which takes in the seal at each end if it has one.
 pub data Piece { cells: List<Cell>, seals: List<Seal> }
 

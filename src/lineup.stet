@@ -1,0 +1,64 @@
+// Copies of one bulletin, set one above another so that each column is one place in the text.
+
+import ./matching { Matching, Move, Target, symbol_bit }
+import ./piece { Cell }
+import ./seal { Seal }
+
+// A cell for each row.
+pub type Column = List<Cell>
+
+// The first row is a frame: the two seals, with a gap between them for the text. Damaged seals line
+// up with it too, which shows where the text begins and ends.
+pub type Lineup { columns: List<Column> }
+
+pub fn Lineup.new(seal: Seal) -> Lineup {
+  line = seal.printed.map(character => Cell { sound: :heard(character) })
+  frame = line + [Cell { sound: :heard('\n'), after: :gap }] + line
+  Lineup { columns: frame.map(cell => [cell]) }
+}
+
+pub fn Lineup.fit(self, cells: [Cell]) -> Matching {
+  matching.cheapest(cells, @columns.map(column => target_of(column)))
+}
+
+fn target_of(column: Column) -> Target {
+  var symbols: u32 = 0
+  for cell in column { symbols |= symbol_bit(cell) }
+  Target {
+    symbols,
+    is_sure: column.any(cell => cell.is_sure()),
+    ends_in_gap: column.all(cell => cell.after is :gap),
+  }
+}
+
+// Adds a row, by the moves that `fit` found for it. What's outside the frame is left out.
+pub fn Lineup.add(edit self, cells: [Cell], moves: [Move]) {
+  var earlier = replace(edit @columns, []).reversed(), done = 0
+  var latest = Cell { sound: :nothing, after: :gap }
+  for move in moves {
+    if move is :skip {
+      latest = latest.filler()
+    } else {
+      latest = cells[done]
+      done += 1
+    }
+
+    var column = if move is :insert {
+      if earlier.is_empty() { break }
+      before = @columns.last() else continue
+      before[..before.size - 1].map(cell => cell.filler())
+    } else {
+      earlier.pop() else panic("there's a move for each column")
+    }
+
+    column.push(latest)
+    @columns.push(column)
+  }
+}
+
+// The columns between the seals, without the frame.
+pub fn Lineup.text_columns(self) -> List<Column> {
+  @columns.filter(column => is_text(column)).map(column => copy column[1..])
+}
+
+fn is_text(column: Column) -> Bool { column[0].sound is :nothing and column[0].after is :gap }
