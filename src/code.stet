@@ -88,6 +88,12 @@ fn index_by_character() -> [Symbol?; 256] {
 // Returns the symbol that prints a character, in one shift or the other.
 pub fn symbol_of(character: u8) -> Symbol? { symbols_by_character[character] }
 
+// Returns what a character's symbol prints in the other shift.
+pub fn in_other_shift(character: u8) -> u8? {
+  symbol = try symbol_of(character)
+  if symbol.letter == character { symbol.figure } else { symbol.letter }
+}
+
 pub fn Shift.symbol(self) -> Symbol {
   match self {
     :letters => :letters

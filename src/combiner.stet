@@ -2,6 +2,7 @@
 
 import ./bulletin { Bulletin }
 import ./log { Printout }
+import ./repair { repair }
 import ./seal { Seal, seal_size }
 
 pub type Summary {
@@ -33,6 +34,8 @@ fn confirm(printouts: [Printout]) -> List<Bulletin> {
     }
   }
 
+  wanted = by_seal.filter_map((seal, bulletins) => if bulletins.is_empty() { seal } else { none })
+  for bulletin in repair(wanted, printouts) { by_seal[bulletin.seal] = [bulletin] }
   by_seal.values().flatten()
 }
 

@@ -31,8 +31,8 @@ test "copies line up across gaps, losses and the wrong shift" {
 }
 
 test "what only a later copy heard gets new columns" {
-  expect drawn(["$|HOLD[~] UTC|$", "$|HOLD UTC|$", "$|HOLD UNTIL NOON[_] UTC|$"])
-    == ["HOLD~~~~~~~~~~~~ UTC|", "HOLD************ UTC|", "HOLD UNTIL NOON_ UTC|"]
+  expect drawn(["$|HOLD [~]UTC|$", "$|HOLD UTC|$", "$|HOLD TILL NOON[_] UTC|$"])
+    == ["HOLD ~~~~~~~~~~~UTC|", "HOLD ***********UTC|", "HOLD TILL NOON_ UTC|"]
 }
 
 test "a damaged seal, and what's beyond it, stay out of the text" {

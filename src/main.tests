@@ -203,6 +203,46 @@ fn expect_combined(heard: Str, entries: Str, exit_code: u8) {
   })
 }
 
+test "combine pieces a bulletin together from two damaged copies" with scenarios {
+  heard = """
+    #041-1424162641
+    PROCEED TO[___GHMAEKB]N 015-30.5E
+    HOLD[ U___~] 0600 UTC
+    #041-1424162641
+
+    #041-1424162641
+    PRO[_EED] TO 78-15.2N 015-30.5E[_HOLD] UNTIL 0600 UTC
+    #041-1424162641
+    """
+  entries = """
+    confirmed 041
+    PROCEED TO 78-15.2N 015-30.5E
+    HOLD UNTIL 0600 UTC
+    """
+  expect_combined(heard, entries, exit_code: 0)
+}
+
+test "combine goes by the seal, and not by the majority" with scenarios {
+  heard = """
+    #007-1982646742
+    HOLD UNTIL 000 UTC
+    #007-1982646742
+
+    #007-1982646742
+    HOLD UNTIL 000 UTC
+    #007-1982646742
+
+    [#007-1982646742]
+    HOLD UNTIL 0[000] UTC
+    #007-1982646742
+    """
+  entries = """
+    confirmed 007
+    HOLD UNTIL 0000 UTC
+    """
+  expect_combined(heard, entries, exit_code: 0)
+}
+
 test "combine prints what's confirmed, then what isn't, then the other copies" with scenarios {
   heard = """
     #044-0272433896

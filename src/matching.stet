@@ -68,8 +68,9 @@ pub fn cheapest(cells: [Cell], targets: [Target]) -> Matching {
         }
 
         if agrees {
-          // A gap on just one side ends a run, since something is most likely missing there.
-          step.continues_run = before.in_run <= before.best + run_cost
+          // A gap on just one side ends a run, since something is most likely missing there. In
+          // a tie the new run begins late, so that the seal's line end stays with the seal.
+          step.continues_run = before.in_run < before.best + run_cost
             and column > 1
             and follows_gap == targets[column - 2].ends_in_gap
           start = if step.continues_run { before.in_run } else { before.best + run_cost }

@@ -1,7 +1,7 @@
 // Cuts printouts at their seals, since a fade can join two bulletins, and turns the marks into
 // what they say about each character.
 
-import ./log { Flag, Printout }
+import ./log { Flag, Printout, Sighting }
 import ./seal { Seal, seal_size }
 import ./teleprinter { conflict_mark, gap_mark, lost_mark }
 
@@ -30,7 +30,8 @@ pub fn cut(printout: Printout) -> List<Piece> {
   size = printout.text.size - Int(printout.text.ends_with([gap_mark, '\n']))
   var pieces = List<Piece>()
   for index in 0..=printout.sightings.size {
-    (opening, closing) = (printout.sightings.get(index - 1), printout.sightings.get(index))
+    opening: read Sighting? = printout.sightings.get(index - 1)
+    closing: read Sighting? = printout.sightings.get(index)
     from = opening?.at else 0
     to = closing.map(sighting => sighting.at + seal_size) else size
     seals = [opening, closing].filter_map(sighting => sighting?.seal)

@@ -1,0 +1,66 @@
+import ./log
+
+// Whether `text` can be pieced together from those copies. In all of them | stands for a line end,
+// and in the copies $ stands for the text's seal.
+fn is_repaired(text: Str, copies: [Str]) -> Bool {
+  sent = text.replace("|", "\n")
+  seal = Seal.of(41, sent)
+  printed = copies.join("||").replace("|", "\n").replace("$", seal.printed.utf8_lossy())
+  [bulletin] = repair([seal], log.read(printed)) else return false
+  bulletin.text == sent.bytes
+}
+
+test "losses, gaps and line ends are filled from another copy" {
+  expect is_repaired("HOLD AT 78N|STEER 042|", [
+    "$[_HOLD] AT[~]N|STE[_R] 042[_]$",
+    "$|HO[??_AT] 78N[_ST_ER] 042|$",
+    "[~] AT 7[~]|STEE[~]042|$",
+  ])
+  expect is_repaired("STEER 042|", ["$|STE[_R] 042|$", "$|ST[_ER] 042|$"])
+}
+
+test "text is read in the other shift, even if no copy has it in the right one" {
+  expect is_repaired("TO 78-15.2N 015E UNTIL|", ["$|TO[_ GHMAEKBN JAE]E[_ +/\"9,]|$"])
+  expect is_repaired("AT 78-15.2N|", ["$|AT[_ GH_AEKB]N|$", "$|AT 7[8-~]N|$"])
+}
+
+test "unmarked errors are settled by the check, with no majority to go by" {
+  expect is_repaired("TO 78-15.2N 015-30.5E|STEER 042 AT 0000 UTC|", [
+    "$|TO 79-15.2N 015-30.5ES|STEER 042 AT 000 UTC|$",
+    "$|TO 78-15.2NI015-30.5E|STEER 0422 AT 0000 UT|$",
+  ])
+}
+
+test "a waypoint that most copies dropped or repeated unmarked is put right" {
+  line = "VIA 78-15.2N 015-30.5E|"
+  (once, twice, thrice) = ("$|{line}END|$", "$|{line}{line}END|$", "$|{line.repeat(3)}END|$")
+  wrong = each(once, thrice)
+  expect is_repaired("{line}{line}END|", [wrong, twice.replace("END", "E[_D]"), "[]{wrong}"])
+}
+
+test "halves are joined, however much they overlap" {
+  text = "PROCEED TO 78-15.2N|THEN STEER 042|"
+  (from, to) = (each(1..text.size), each(0..5))
+  end = min(from + to, text.size - 1)
+  expect is_repaired(text, ["[~]{text[from..]}$", "$|{text[..end]}[~]"])
+}
+
+test "a copy that runs into the next bulletin still counts" {
+  expect is_repaired("HOLD AT 78-15.2N|STEER 042|", [
+    "$|HOLD AT 78-15[__~]AT 79-10.0N|STEER 180|#042-3414020381",
+    "$|HOLD AT [__-15.2]N|STEER 042|$",
+  ])
+}
+
+test "a character that no copy heard isn't made up, though the check would give it away" {
+  text = "AT 0000 UTC|STEER 042|"
+  at = each(0..text.size)
+  mark = each("[_]", "[?]", "[~]", "")
+  damaged = "{text[..at]}{mark}{text[at + 1..]}"
+  expect not is_repaired(text, ["$|{damaged}$", "[$]|{damaged}$", "$|{damaged}[$]"])
+}
+
+test "nor is one borrowed from another bulletin" {
+  other = "#042-3414020381"
+  expect not is_repaired("HOLD AT 78N|", ["$|HOLD AT 7[_]N|$", "{other}|HOLD AT 78N|{other}"])
+}
