@@ -17,19 +17,16 @@ pub fn choices(column: Column) -> List<Choice> {
     if not is_settled { found.push_unique(in_other_shift(character)) }
   }
 
-  if not is_settled or column.any(cell => passes_over(cell)) { found.push_unique(none) }
+  if not is_settled or column.any(cell => cell.passes_over()) { found.push_unique(none) }
   found
 }
-
-// Whether a copy says that there's no such place.
-fn passes_over(cell: Cell) -> Bool { cell.sound is :nothing and cell.after is not :gap }
 
 // How a choice accounts for what one copy has.
 type Stance = agrees | in_wrong_shift | differs
 
 fn stance(cell: Cell, choice: Choice) -> Stance {
   character = cell.character()
-    else return if passes_over(cell) and choice is not none { :differs } else { :agrees }
+    else return if cell.passes_over() and choice is not none { :differs } else { :agrees }
   if choice == character { return :agrees }
   if choice == in_other_shift(character) { :in_wrong_shift } else { :differs }
 }
@@ -45,7 +42,7 @@ pub fn cost(before: Column, previous: Choice, column: Column, choice: Choice) ->
   // If only the copies' silence speaks for leaving something out, the less of it the better.
   is_dropped = choice is none
     and column.any(cell => cell.sound is :heard(_))
-    and not column.any(cell => passes_over(cell))
+    and not column.any(cell => cell.passes_over())
   total + 2 * Int(is_dropped)
 }
 

@@ -1,8 +1,13 @@
 // Copies of one bulletin, set one above another so that each column is one place in the text.
 
+import ./corridor { corridor }
 import ./matching { Matching, Move, Target, symbol_bit }
 import ./piece { Cell }
 import ./seal { Seal }
+
+// How many pairs of a cell and a column may be compared, beyond a narrow corridor. It's enough for
+// two stretches of 5,000 characters with nothing in common, and takes about 100 MB.
+const max_detour = 1 << 25
 
 // A cell for each row.
 pub type Column = List<Cell>
@@ -17,8 +22,21 @@ pub fn Lineup.new(seal: Seal) -> Lineup {
   Lineup { columns: frame.map(cell => [cell]) }
 }
 
-pub fn Lineup.fit(self, cells: [Cell]) -> Matching {
-  matching.cheapest(cells, @columns.map(column => target_of(column)))
+// Returns none if the copy and the columns are both very long, and have too little in common.
+pub fn Lineup.fit(self, cells: [Cell]) -> Matching? {
+  spans =
+    corridor(cells.map(cell => symbol_bit(cell)), @columns.map(column => usual_symbol(column)))
+  if spans.sum(span => span.to - span.from) > max_detour + 64 * cells.size { return none }
+  matching.cheapest(cells, @columns.map(column => target_of(column)), spans)
+}
+
+// Returns 0 for a column that's in a seal, or that's most likely no part of the text.
+fn usual_symbol(column: Column) -> u32 {
+  is_usual = is_text(column)
+    and column.count(cell => cell.sound is :heard(_)) >= column.count(cell => cell.passes_over())
+  if not is_usual { return 0 }
+  heard = column.max_by(cell => (cell.is_sure(), cell.sound is :heard(_)))
+  symbol_bit(heard else panic("there's always the frame"))
 }
 
 fn target_of(column: Column) -> Target {

@@ -2,6 +2,7 @@
 // symbols, so the shift doesn't matter.
 
 import ./code { symbol_of }
+import ./corridor { Span }
 import ./piece { Cell, Join }
 
 // What the copies so far have in one column.
@@ -36,16 +37,19 @@ data Step { move: Move, is_in_run: Bool, continues_run: Bool }
 
 data Costs { best: Int = unreachable, in_run: Int = unreachable }
 
-pub fn cheapest(cells: [Cell], targets: [Target]) -> Matching {
+// It looks only within the spans, of which there's one for each count of cells.
+pub fn cheapest(cells: [Cell], targets: [Target], spans: [Span]) -> Matching {
   var steps = List<List<Step>>()
   var above = List.filled(targets.size + 1, Costs {}), row = copy above
-  for done in 0..=cells.size {
+  for done, span in spans {
     var row_steps = List<Step>()
+    row_steps.reserve(span.to - span.from + 1)
+    if span.from > 0 { row[span.from - 1] = Costs {} }  // It's left over from an earlier row.
     cell = cells.get(done - 1) else Cell { sound: :nothing, after: :gap }
     bit = symbol_bit(cell)
     follows_gap = (cells.get(done - 2)?.after else Join.gap) is :gap
     skip_cost = if cell.after is :gap { 0 } else { 2 }
-    for column in 0..=targets.size {
+    for column in span.from..=span.to {
       var costs = Costs {}, step = Step { move: :insert, is_in_run: false, continues_run: false }
       if done == 0 and column == 0 { costs.best = 0 }
       if done > 0 {
@@ -90,7 +94,7 @@ pub fn cheapest(cells: [Cell], targets: [Target]) -> Matching {
     swap(edit above, edit row)
   }
 
-  Matching { moves: trace_back(steps, targets.size), cost: above[targets.size].best }
+  Matching { moves: trace_back(steps, spans, targets.size), cost: above[targets.size].best }
 }
 
 // What comes before the first column or after the last belongs to no bulletin, or to another.
@@ -99,10 +103,10 @@ fn insert_cost(targets: [Target], column: Size) -> Int {
   if targets[column - 1].ends_in_gap { 0 } else { 2 }
 }
 
-fn trace_back(steps: [List<Step>], columns: Size) -> List<Move> {
+fn trace_back(steps: [List<Step>], spans: [Span], columns: Size) -> List<Move> {
   var moves = List<Move>(), done = steps.size - 1, column: Int = columns, is_in_run = false
   while done > 0 or column > 0 {
-    step = steps[done][column]
+    step = steps[done][column - spans[done].from]
     is_in_run = is_in_run or step.is_in_run
     move = if is_in_run { Move.pair } else { step.move }
     is_in_run = is_in_run and step.continues_run

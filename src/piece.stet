@@ -19,6 +19,9 @@ pub fn Cell.character(self) -> u8? {
 
 pub fn Cell.is_sure(self) -> Bool { @sound is :heard(_) and not @is_flagged }
 
+// Whether the copy says that there's no such place.
+pub fn Cell.passes_over(self) -> Bool { @sound is :nothing and @after is not :gap }
+
 // What a copy has at a place that falls between this cell and its next.
 pub fn Cell.filler(self) -> Cell { Cell { sound: :nothing, after: @after } }
 

@@ -30,6 +30,9 @@ fn best_first(pieces: [Piece], seal: Seal) -> List<Piece> {
 
 fn piece_together(seal: Seal, pieces: [Piece]) -> Bulletin? {
   var lineup = Lineup.new(seal)
-  for one in pieces { lineup.add(one.cells, lineup.fit(one.cells).moves) }
+  for one in pieces {
+    if lineup.fit(one.cells) is some(matching) { lineup.add(one.cells, matching.moves) }
+  }
+
   search.find(seal, lineup.text_columns())
 }

@@ -64,3 +64,12 @@ test "nor is one borrowed from another bulletin" {
   other = "#042-3414020381"
   expect not is_repaired("HOLD AT 78N|", ["$|HOLD AT 7[_]N|$", "{other}|HOLD AT 78N|{other}"])
 }
+
+test "a long bulletin is pieced together too" {
+  lines = List.filled_by(400, n => "WAYPOINT {n} AT 78-{n % 60}.{n % 7}N|")
+  damaged = List.filled_by(2, side => {
+    List.filled_by(lines.size, n => if n % 8 == 4 * side { "WAY[__~]N|" } else { lines[n] })
+  })
+
+  expect is_repaired(lines.join(""), ["$|{damaged[0].join("")}$", "$|{damaged[1].join("")}$"])
+}
