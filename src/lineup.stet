@@ -1,7 +1,7 @@
 // Copies of one bulletin, set one above another so that each column is one place in the text.
 
 import ./corridor { corridor }
-import ./matching { Matching, Move, Target, symbol_bit }
+import ./matching { Move, Target, symbol_bit }
 import ./piece { Cell }
 import ./seal { Seal }
 
@@ -23,7 +23,7 @@ pub fn Lineup.new(seal: Seal) -> Lineup {
 }
 
 // Returns none if the copy and the columns are both very long, and have too little in common.
-pub fn Lineup.fit(self, cells: [Cell]) -> Matching? {
+pub fn Lineup.fit(self, cells: [Cell]) -> List<Move>? {
   spans =
     corridor(cells.map(cell => symbol_bit(cell)), @columns.map(column => usual_symbol(column)))
   if spans.sum(span => span.to - span.from) > max_detour + 64 * cells.size { return none }
@@ -47,6 +47,27 @@ fn target_of(column: Column) -> Target {
     is_sure: column.any(cell => cell.is_sure()),
     ends_in_gap: column.all(cell => cell.after is :gap),
   }
+}
+
+// Whether a copy that's lined up so looks like the same text. Another bulletin has the same stock
+// phrases, but far more unflagged differences than a link leaves.
+pub fn Lineup.is_alike(self, cells: [Cell], moves: [Move]) -> Bool {
+  var done = 0, column = 0, agreed = 0, disputed = 0
+  for move in moves {
+    if move is :pair and cells[done].sound is :heard(_) {
+      target = target_of(@columns[column])
+      if target.symbols & symbol_bit(cells[done]) != 0 {
+        agreed += 1
+      } else if target.is_sure and cells[done].is_sure() {
+        disputed += 1
+      }
+    }
+
+    if move is not :skip { done += 1 }
+    if move is not :insert { column += 1 }
+  }
+
+  agreed >= 6 + 12 * disputed
 }
 
 // Adds a row, by the moves that `fit` found for it. What's outside the frame is left out.

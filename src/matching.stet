@@ -17,8 +17,6 @@ pub type Move =
   | skip    // the copy has nothing for the next column
   | insert  // the next cell needs a new column
 
-pub data Matching { moves: List<Move>, cost: Int }
-
 // A match earns a reward only in a run, which costs something to begin. So a few characters that
 // agree by chance, as they may where two gaps meet, aren't taken for the same ones.
 const match_reward = 4
@@ -38,7 +36,7 @@ data Step { move: Move, is_in_run: Bool, continues_run: Bool }
 data Costs { best: Int = unreachable, in_run: Int = unreachable }
 
 // It looks only within the spans, of which there's one for each count of cells.
-pub fn cheapest(cells: [Cell], targets: [Target], spans: [Span]) -> Matching {
+pub fn cheapest(cells: [Cell], targets: [Target], spans: [Span]) -> List<Move> {
   var steps = List<List<Step>>()
   var above = List.filled(targets.size + 1, Costs {}), row = copy above
   for done, span in spans {
@@ -94,7 +92,7 @@ pub fn cheapest(cells: [Cell], targets: [Target], spans: [Span]) -> Matching {
     swap(edit above, edit row)
   }
 
-  Matching { moves: trace_back(steps, spans, targets.size), cost: above[targets.size].best }
+  trace_back(steps, spans, targets.size)
 }
 
 // What comes before the first column or after the last belongs to no bulletin, or to another.

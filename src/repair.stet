@@ -6,19 +6,43 @@ import ./log { Printout }
 import ./piece { Piece }
 import ./seal { Seal }
 import ./search
+import ./strays { Clues }
+
+// Each row makes the next one slower to add. This is enough for nine copies in three pieces each.
+const max_rows = 32
+
+// On a very bad link, most of the pieces that look like a bulletin's copies do so by chance.
+const max_strays = 8
 
 // Returns the bulletins that it finds for those seals.
 pub fn repair(wanted: [Seal], printouts: [Printout]) -> List<Bulletin> {
   if wanted.is_empty() { return [] }
-  pieces = printouts.flat_map(printout => piece.cut(printout))
-  var by_seal = Map.of(wanted, seal => (seal, List<Piece>()))
-  for one in pieces {
-    for seal in one.seals {
-      if edit by_seal.get(seal) is some(own) { own.push_unique(one) }
-    }
+  pieces = Set.of(printouts.flat_map(printout => piece.cut(printout))).keys()
+  var own = Map.of(wanted, seal => (seal, List<Size>()))
+  for index, one in pieces {
+    for seal in Set.of(one.seals) { own.get_or_insert(seal, []).push(index) }
   }
 
-  by_seal.filter_map((seal, own) => piece_together(seal, best_first(own, seal)))
+  strays = find_strays(pieces, Clues.new(pieces, own))
+  wanted.filter_map(seal => {
+    indexes = (own.get(seal) else []) + (strays.get(seal) else [])
+    piece_together(seal, best_first(indexes.map(index => pieces[index]), seal))
+  })
+}
+
+// Returns the indexes of the pieces that look most like each seal's copies, though they lack it.
+fn find_strays(pieces: [Piece], clues: Clues) -> Map<Seal, List<Size>> {
+  var offers = List<(Int, Seal, Size)>(), strays = Map<Seal, List<Size>>()
+  for index, one in pieces {
+    for (seal, score) in clues.likely_seals(one) { offers.push((score, seal, index)) }
+  }
+
+  for (_, seal, index) in offers.sorted_by(offer => -offer.0) {
+    edit taken = strays.get_or_insert(seal, [])
+    if taken.size < max_strays { taken.push(index) }
+  }
+
+  strays
 }
 
 // The first row sets the columns out, so it should have both seals and as much text as possible.
@@ -30,8 +54,9 @@ fn best_first(pieces: [Piece], seal: Seal) -> List<Piece> {
 
 fn piece_together(seal: Seal, pieces: [Piece]) -> Bulletin? {
   var lineup = Lineup.new(seal)
-  for one in pieces {
-    if lineup.fit(one.cells) is some(matching) { lineup.add(one.cells, matching.moves) }
+  for one in pieces.first_items(max_rows) {
+    moves = lineup.fit(one.cells) else continue
+    if one.seals.has(seal) or lineup.is_alike(one.cells, moves) { lineup.add(one.cells, moves) }
   }
 
   search.find(seal, lineup.text_columns())

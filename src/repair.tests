@@ -52,6 +52,27 @@ test "a copy that runs into the next bulletin still counts" {
   ])
 }
 
+test "a copy helps even if its seals are damaged, misheard or gone" {
+  // The text's seal is #041-1424162641.
+  seal = each("#04[_-1424162]641", "#041-1424[~]", "[~]", "#041-1424162647", "#047-1424162641")
+  expect is_repaired("PROCEED TO 78-15.2N 015-30.5E|HOLD UNTIL 0600 UTC|", [
+    "{seal}|PRO[_EED] TO 78-15.2N 015-30.5E|HOLD UNTIL 0600 UTC|{seal}",
+    "$|PROCEED TO 7[_-15.2]N 015-30.5E|HOLD UNTIL 0600 UTC|$",
+  ])
+}
+
+test "a middle that two long fades cut off is put back" {
+  expect is_repaired("PROCEED TO 78-15.2N 015-30.5E|HOLD UNTIL 0600 UTC|", [
+    "[~TO] 78-15.2N 015-30.5E|HO[~]",
+    "$|PROCEED TO 78-15[~]",
+    "[~5]E|HOLD UNTIL 0600 UTC|$",
+  ])
+}
+
+test "a seal that was heard alone confirms text that was heard without it" {
+  expect is_repaired("STEER 042|", ["$[_~]", "#04[_-2726168]342|STEER 042|#041-27[_~]"])
+}
+
 test "a character that no copy heard isn't made up, though the check would give it away" {
   text = "AT 0000 UTC|STEER 042|"
   at = each(0..text.size)
@@ -62,7 +83,8 @@ test "a character that no copy heard isn't made up, though the check would give 
 
 test "nor is one borrowed from another bulletin" {
   other = "#042-3414020381"
-  expect not is_repaired("HOLD AT 78N|", ["$|HOLD AT 7[_]N|$", "{other}|HOLD AT 78N|{other}"])
+  lender = each("{other}|HOLD AT 78N|{other}", "{other}|HOLD AT 78N[~]", "HOLD AWAY, 8 SHIPS AHEAD")
+  expect not is_repaired("HOLD AT 78N|", ["$|HOLD AT 7[_]N|$", lender])
 }
 
 test "a long bulletin is pieced together too" {
