@@ -8,16 +8,15 @@ import ./piece { Cell }
 pub type Choice = u8?
 
 pub fn choices(column: Column) -> List<Choice> {
-  // Two unflagged copies settle the shift, and that something was sent, unless another disagrees.
+  // Two unflagged copies settle the shift, unless another disagrees.
   is_settled = column.count(cell => cell.is_sure()) >= 2
-  var found = List<Choice>()
+  var found: List<Choice> = [none]
   for cell in column {
     character = cell.character() else continue
     found.push_unique(character)
     if not is_settled { found.push_unique(in_other_shift(character)) }
   }
 
-  if not is_settled or column.any(cell => cell.passes_over()) { found.push_unique(none) }
   found
 }
 
@@ -39,11 +38,10 @@ pub fn cost(before: Column, previous: Choice, column: Column, choice: Choice) ->
     total += objection(before[row], stance(before[row], previous), cell, stance(cell, choice))
   }
 
-  // If only the copies' silence speaks for leaving something out, the less of it the better.
-  is_dropped = choice is none
-    and column.any(cell => cell.sound is :heard(_))
-    and not column.any(cell => cell.passes_over())
-  total + 2 * Int(is_dropped)
+  // To leave out what no copy says is extra costs something for each character.
+  heard = column.count(cell => cell.sound is :heard(_))
+  is_dropped = choice is none and heard > 0 and not column.any(cell => cell.passes_over())
+  if is_dropped { total + 2 + 8 * (heard - 1) } else { total }
 }
 
 // Roughly, how surprising that damage would be.

@@ -28,9 +28,21 @@ pub fn stretches(symbols: [u32], size: Int) -> List<(u64, Size)> {
   found
 }
 
+// Which stretches to go by. One that occurs twice can lead to the wrong place.
+pub type Guide = no_stretch | unique_stretches | all_stretches
+
+fn landmarks(symbols: [u32], guide: Guide) -> List<(u64, Size)> {
+  if guide is :no_stretch { return [] }
+  all = stretches(symbols, stretch_size)
+  if guide is :all_stretches { return all }
+  var counts = Map<u64, Int>()
+  for (stretch, _) in all { counts.increment(stretch) }
+  all.filter(((stretch, _)) => counts.get(stretch) == 1)
+}
+
 // Returns a span for each count of cells, from none to all.
-pub fn corridor(cells: [u32], columns: [u32]) -> List<Span> {
-  (ours, theirs) = (stretches(cells, stretch_size), stretches(columns, stretch_size))
+pub fn corridor(cells: [u32], columns: [u32], guide: Guide) -> List<Span> {
+  (ours, theirs) = (landmarks(cells, guide), landmarks(columns, guide))
   var spans = List<Span>(), from = 0
   for change in diff.items(ours.map(stretch => stretch.0), theirs.map(stretch => stretch.0)) {
     :same(our, their) = change else continue

@@ -1,7 +1,7 @@
 // Copies of one bulletin, set one above another so that each column is one place in the text.
 
-import ./corridor { corridor }
-import ./matching { Move, Target, symbol_bit }
+import ./corridor { Guide, corridor }
+import ./matching { Caution, Move, Target, symbol_bit }
 import ./piece { Cell }
 import ./seal { Seal }
 
@@ -23,11 +23,19 @@ pub fn Lineup.new(seal: Seal) -> Lineup {
 }
 
 // Returns none if the copy and the columns are both very long, and have too little in common.
-pub fn Lineup.fit(self, cells: [Cell]) -> List<Move>? {
-  spans =
-    corridor(cells.map(cell => symbol_bit(cell)), @columns.map(column => usual_symbol(column)))
-  if spans.sum(span => span.to - span.from) > max_detour + 64 * cells.size { return none }
-  matching.cheapest(cells, @columns.map(column => target_of(column)), spans)
+pub fn Lineup.fit(self, cells: [Cell], guide: Guide, caution: Caution) -> List<Move>? {
+  ours = cells.map(cell => symbol_bit(cell))
+  theirs = @columns.map(column => usual_symbol(column))
+
+  // If the corridor is too wide, more stretches may narrow it.
+  for next in Guide.all[Int(guide)..] {
+    spans = corridor(ours, theirs, next)
+    if spans.sum(span => span.to - span.from) <= max_detour + 64 * cells.size {
+      return matching.cheapest(cells, @columns.map(column => target_of(column)), spans, caution)
+    }
+  }
+
+  none
 }
 
 // Returns 0 for a column that's in a seal, or that's most likely no part of the text.
@@ -58,7 +66,7 @@ pub fn Lineup.is_alike(self, cells: [Cell], moves: [Move]) -> Bool {
       target = target_of(@columns[column])
       if target.symbols & symbol_bit(cells[done]) != 0 {
         agreed += 1
-      } else if target.is_sure and cells[done].is_sure() {
+      } else if target.is_sure and cells[done].is_sure() and is_text(@columns[column]) {
         disputed += 1
       }
     }

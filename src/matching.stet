@@ -21,7 +21,13 @@ pub type Move =
 // agree by chance, as they may where two gaps meet, aren't taken for the same ones.
 const match_reward = 4
 const lost_reward = 1
-const run_cost = 10
+
+// Being wary keeps more characters apart. The search can still drop one of a pair that was really
+// the same, whereas it can't part two that share a column.
+pub table Caution | run_cost: Int | mismatch_cost: Int {
+  usual           | 10            | 3
+  wary            | 24            | 5
+}
 
 const unreachable = 1 << 60
 
@@ -36,7 +42,8 @@ data Step { move: Move, is_in_run: Bool, continues_run: Bool }
 data Costs { best: Int = unreachable, in_run: Int = unreachable }
 
 // It looks only within the spans, of which there's one for each count of cells.
-pub fn cheapest(cells: [Cell], targets: [Target], spans: [Span]) -> List<Move> {
+pub fn cheapest(cells: [Cell], targets: [Target], spans: [Span], caution: Caution) -> List<Move> {
+  (run_cost, mismatch_cost) = (caution.run_cost, caution.mismatch_cost)
   var steps = List<List<Step>>()
   var above = List.filled(targets.size + 1, Costs {}), row = copy above
   for done, span in spans {
@@ -63,7 +70,8 @@ pub fn cheapest(cells: [Cell], targets: [Target], spans: [Span]) -> List<Move> {
         (target, before) = (targets[column - 1], above[column - 1])
         is_lost = bit == 0 or target.symbols == 0
         agrees = is_lost or target.symbols & bit != 0
-        paired = before.best + if agrees or cell.is_flagged or not target.is_sure { 1 } else { 3 }
+        paired = before.best
+          + if agrees or cell.is_flagged or not target.is_sure { 1 } else { mismatch_cost }
         if paired < costs.best {
           costs.best = paired
           step.move = :pair

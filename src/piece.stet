@@ -53,9 +53,15 @@ pub fn cut(printout: Printout) -> List<Piece> {
 fn cells_of(text: [u8], flags: [Flag]) -> List<Cell> {
   var cells = List<Cell>()
   for at, character in text {
-    if character == gap_mark { continue }
+    if character == gap_mark {
+      // The losses that lead up to a gap say nothing more about its size.
+      while cells.last()?.sound is some(:lost) { _ = cells.pop() }
+      if not cells.is_empty() { cells[cells.size - 1].after = :gap }
+      continue
+    }
+
     is_lost = character == lost_mark or character == conflict_mark
-    after: Join = if at + 1 == text.size or text[at + 1] == gap_mark {
+    after: Join = if at + 1 == text.size {
       :gap
     } else if is_lost or flags[at + 1] is not :plain {
       :doubtful

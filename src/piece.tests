@@ -13,7 +13,7 @@ fn pieces_of(printed: Str) -> List<Text> {
 
 test "a printout is cut at each seal" {
   expect pieces_of("#001-0000000000\nA[?~]B\n#002-0000000000\nC\n#002-0000000000\n") == [
-    "[1, 2] #001-0000000000\nA_~B\n#002-0000000000~",
+    "[1, 2] #001-0000000000\nA~B\n#002-0000000000~",
     "[2, 2] #002-0000000000\nC\n#002-0000000000~",
   ]
   expect pieces_of("[~_]A\n#001-0000000000\n") == ["[1] _A\n#001-0000000000~"]

@@ -1,8 +1,10 @@
 // Pieces together the bulletins that have no whole copy.
 
 import ./bulletin { Bulletin }
+import ./corridor { Guide }
 import ./lineup { Lineup }
 import ./log { Printout }
+import ./matching { Caution }
 import ./piece { Piece }
 import ./seal { Seal }
 import ./search
@@ -13,6 +15,8 @@ const max_rows = 32
 
 // On a very bad link, most of the pieces that look like a bulletin's copies do so by chance.
 const max_strays = 8
+
+const few_pieces = 6
 
 // Returns the bulletins that it finds for those seals.
 pub fn repair(wanted: [Seal], printouts: [Printout]) -> List<Bulletin> {
@@ -52,11 +56,22 @@ fn best_first(pieces: [Piece], seal: Seal) -> List<Piece> {
   })
 }
 
+// With only a few pieces, one that's lined up wrongly can spoil it, and there's time to try again.
 fn piece_together(seal: Seal, pieces: [Piece]) -> Bulletin? {
+  found = attempt(seal, pieces.first_items(max_rows), :unique_stretches, :usual)
+  if found is not none or not (2 <= pieces.size <= few_pieces) { return found }
+  attempt(seal, pieces, :no_stretch, :wary)
+    else attempt(seal, pieces.reversed(), :no_stretch, :usual)
+}
+
+fn attempt(seal: Seal, pieces: [Piece], guide: Guide, caution: Caution) -> Bulletin? {
   var lineup = Lineup.new(seal)
-  for one in pieces.first_items(max_rows) {
-    moves = lineup.fit(one.cells) else continue
-    if one.seals.has(seal) or lineup.is_alike(one.cells, moves) { lineup.add(one.cells, moves) }
+  for one in pieces {
+    moves = lineup.fit(one.cells, guide, caution) else continue
+
+    // What's beside just one seal may be the text of the bulletin before it or after it.
+    is_vouched_for = one.seals.count(borne => borne == seal) > Int(caution is :wary)
+    if is_vouched_for or lineup.is_alike(one.cells, moves) { lineup.add(one.cells, moves) }
   }
 
   search.find(seal, lineup.text_columns())

@@ -45,6 +45,30 @@ test "halves are joined, however much they overlap" {
   expect is_repaired(text, ["[~]{text[from..]}$", "$|{text[..end]}[~]"])
 }
 
+test "lines that are all alike don't lead it astray" {
+  line = "WAYPOINT AT 78-15.0N 015-30.0E|"
+  (first, second) = (each(0..3), each(0..3))
+  copies = [
+    (first, "WAYPOINT AT [__-15.0]N 015-30.0E|"),
+    (second, "WAYPOINT AT 78-15.0N[_015-__.0]E|"),
+  ].map(((at, damaged)) => "$|{line.repeat(at)}{damaged}{line.repeat(2 - at)}$")
+  expect is_repaired(line.repeat(3), [copies[0], copies[1]])
+}
+
+test "a few characters that agree by chance don't hide what's in a gap" {
+  expect is_repaired("PROCEED TO N76-35.0 W043-19.8|LEAD FROM 100-35.0 W TO THE NORTH|", [
+    "$|PROC[~]5.0 W043[~] NORTH|$",
+    "$|PROCEED TO N76-3[~]-19.8|LEAD FROM 100-35.0 W TO THE NORTH|$",
+  ])
+}
+
+test "the next bulletin's text, heard right after the seal, doesn't outvote this one's" {
+  expect is_repaired("AT 1 2 3 4 5 6 7 8 9 1 2 3 4 5 6 7 8 AND STOP|", [
+    "$|AT 1 2 3 4 5 6 7 8 9 1 2 3 4 5 6 7 8 AND ST[_P]|$|[~]AT 2 3 4 5 6 7 8 9 1 2 3 4 5 6 7 8 9 AND[~]",
+    "$|[~] AND STOP|$",
+  ])
+}
+
 test "a copy that runs into the next bulletin still counts" {
   expect is_repaired("HOLD AT 78-15.2N|STEER 042|", [
     "$|HOLD AT 78-15[__~]AT 79-10.0N|STEER 180|#042-3414020381",
