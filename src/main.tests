@@ -352,3 +352,31 @@ test "combine reads a file, and confirms what crossed a clean link" with scenari
     expect run_command("combine log") == CommandResult { stdout: "confirmed 007\nHOLD AT 78N\n\n" }
   })
 }
+
+table Key   | text: Str {
+  letter    | "n"
+  figure    | "7"
+  hash      | "#"
+  space     | " "
+  new_line  | "\n"
+  near_seal | "#041-272616834 "
+}
+
+test "every sealed bulletin that crosses a clean link is confirmed" (keys: List<Key>, seed: Int)
+    with scenarios {
+  with_tool(() => {
+    text = keys.map(key => key.text).join("") + "x"
+    sent = run_command("send --number 1", input: text).stdout
+    quiet = "--fade-every 0 --flip-every 0 --slip-every 0 --seed={seed}"
+    heard = run_command("receive", input: run_command("link {quiet}", input: sent).stdout).stdout
+    bulletins = text.upper_ascii().lines().split_where(line => line.is_blank())
+    var expected = "", number = 0
+    for lines in bulletins {
+      if lines.is_empty() { continue }
+      number += 1
+      expected.add("confirmed {number.zero_pad(3)}\n{lines.join("\n")}\n\n")
+    }
+
+    expect run_command("combine", input: heard) == CommandResult { stdout: expected }
+  })
+}

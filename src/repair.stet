@@ -1,5 +1,6 @@
 // Pieces together the bulletins that have no whole copy.
 
+import parallel
 import ./bulletin { Bulletin }
 import ./corridor { Guide }
 import ./lineup { Lineup }
@@ -28,10 +29,12 @@ pub fn repair(wanted: [Seal], printouts: [Printout]) -> List<Bulletin> {
   }
 
   strays = find_strays(pieces, Clues.new(pieces, own))
-  wanted.filter_map(seal => {
+  found = parallel.map(wanted, seal => {
     indexes = (own.get(seal) else []) + (strays.get(seal) else [])
     piece_together(seal, best_first(indexes.map(index => pieces[index]), seal))
   })
+
+  found.filter_map(bulletin => bulletin)
 }
 
 // Returns the indexes of the pieces that look most like each seal's copies, though they lack it.
