@@ -1,6 +1,6 @@
 // What each place in the text could be, and how much the copies object to each choice.
 
-import ./code { in_other_shift }
+import ./code { Symbol, in_other_shift }
 import ./lineup { Column }
 import ./piece { Cell }
 
@@ -8,6 +8,13 @@ import ./piece { Cell }
 pub type Choice = u8?
 
 pub fn choices(column: Column) -> List<Choice> {
+  // No character is offered unless some copy heard its symbol in this column.
+  claim every choice in result {
+    if choice is some(character) {
+      any cell in column { is_heard_as(cell, character) }
+    }
+  }
+
   // Two unflagged copies settle the shift, unless another disagrees.
   is_settled = column.count(cell => cell.is_sure()) >= 2
   var found: List<Choice> = [none]
@@ -18,6 +25,14 @@ pub fn choices(column: Column) -> List<Choice> {
   }
 
   found
+}
+
+spec fn is_heard_as(cell: Cell, character: u8) -> Bool {
+  cell.sound is :heard(heard)
+    and (heard == character or any symbol: Symbol {
+      (symbol.letter == heard and symbol.figure == character)
+        or (symbol.figure == heard and symbol.letter == character)
+    })
 }
 
 // How a choice accounts for what one copy has.

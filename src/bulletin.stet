@@ -1,11 +1,16 @@
 // A confirmed bulletin. The only way to make one is to pass the check.
 
 import ./log { is_mark }
-import ./seal { Seal, has_seal }
+import ./page { has_mark }
+import ./seal { Seal, has_seal, is_check_of }
 
 pub type Bulletin { pub readonly seal: Seal, pub readonly text: List<u8> }
+  claim is_check_of(@seal.printed, @text)
+  claim not has_mark(@text)
 
 pub fn Bulletin.confirm(seal: Seal, text: [u8]) -> Bulletin? {
+  claim if result is some(bulletin) { bulletin.seal == seal and bulletin.text == text }
+
   if seal.matches(text) and is_sendable(text) { Bulletin { seal, text } } else { none }
 }
 

@@ -12,6 +12,23 @@ pub type Summary {
 }
 
 pub fn combine(printouts: [Printout]) -> Summary {
+  // A Bulletin always matches its seal, and that seal was heard.
+  claim every bulletin in result.confirmed { is_borne(bulletin.seal, printouts) }
+
+  // No copy is hidden from the crew while it bears a seal that isn't confirmed.
+  claim every printout in printouts {
+    result.leftover.has(printout.printed) or every sighting in printout.sightings {
+      any bulletin in result.confirmed { bulletin.seal == sighting.seal }
+    }
+  }
+
+  // Nor is one that has no seal, if there's any text in it.
+  claim every printout in printouts {
+    if printout.sightings.is_empty() and not result.leftover.has(printout.printed) {
+      every byte in printout.printed { byte is '[' | ']' | '_' | '?' | '~' | ' ' | '\n' }
+    }
+  }
+
   confirmed = confirm(printouts)
   seals = Set.of(confirmed.map(bulletin => bulletin.seal))
   Summary {
@@ -23,24 +40,52 @@ pub fn combine(printouts: [Printout]) -> Summary {
   }
 }
 
+spec fn is_borne(seal: Seal, printouts: [Printout]) -> Bool {
+  any printout in printouts {
+    any sighting in printout.sightings { sighting.seal == seal }
+  }
+}
+
+spec fn is_all_borne(by_seal: Map<Seal, List<Bulletin>>, printouts: [Printout]) -> Bool {
+  every seal, bulletins in by_seal {
+    is_borne(seal, printouts) and every bulletin in bulletins { bulletin.seal == seal }
+  }
+}
+
 // Returns the bulletins in the order that their seals first appear.
 fn confirm(printouts: [Printout]) -> List<Bulletin> {
+  claim every bulletin in result { is_borne(bulletin.seal, printouts) }
+
   // A check can be the same for two texts, so a seal may have more than one bulletin.
   var by_seal = Map<Seal, List<Bulletin>>()
   for printout in printouts {
+    invariant is_all_borne(by_seal, printouts)
+
     for index, sighting in printout.sightings {
+      invariant is_all_borne(by_seal, printouts)
+
+      prove is_borne(sighting.seal, printouts)
       edit bulletins = by_seal.get_or_insert(sighting.seal, [])
       if whole_copy(printout, index) is some(bulletin) { bulletins.push_unique(bulletin) }
     }
   }
 
   wanted = by_seal.filter_map((seal, bulletins) => if bulletins.is_empty() { seal } else { none })
-  for bulletin in repair(wanted, printouts) { by_seal[bulletin.seal] = [bulletin] }
+  prove every seal in wanted { is_borne(seal, printouts) }
+  for bulletin in repair(wanted, printouts) {
+    invariant is_all_borne(by_seal, printouts)
+
+    by_seal[bulletin.seal] = [bulletin]
+  }
+
   by_seal.values().flatten()
 }
 
 // Returns the bulletin between a sighting and the next, if it's right as it stands.
 fn whole_copy(printout: Printout, index: Size) -> Bulletin? {
+  require index < printout.sightings.size
+  claim if result is some(bulletin) { bulletin.seal == printout.sightings[index].seal }
+
   opening = printout.sightings[index]
   closing = try printout.sightings.get(index + 1)
   if closing.seal != opening.seal { return none }

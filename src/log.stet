@@ -24,6 +24,11 @@ pub type Printout {
   pub readonly flags: List<Flag>,  // one for each character of the text
   pub readonly sightings: List<Sighting>,
 }
+  claim @text == @printed.filter(byte => byte is not '[' | ']')
+  claim every sighting in @sightings {
+    sighting.at + seal_size <= @text.size
+      and @text[sighting.at..sighting.at + seal_size] == sighting.seal.printed
+  }
 
 pub fn is_mark(byte: u8) -> Bool {
   byte == '[' or byte == ']' or byte == conflict_mark or byte == lost_mark or byte == gap_mark

@@ -21,6 +21,8 @@ const few_pieces = 6
 
 // Returns the bulletins that it finds for those seals.
 pub fn repair(wanted: [Seal], printouts: [Printout]) -> List<Bulletin> {
+  claim every bulletin in result { wanted.has(bulletin.seal) }
+
   if wanted.is_empty() { return [] }
   pieces = Set.of(printouts.flat_map(printout => piece.cut(printout))).keys()
   var own = Map.of(wanted, seal => (seal, List<Size>()))
@@ -61,6 +63,8 @@ fn best_first(pieces: [Piece], seal: Seal) -> List<Piece> {
 
 // With only a few pieces, one that's lined up wrongly can spoil it, and there's time to try again.
 fn piece_together(seal: Seal, pieces: [Piece]) -> Bulletin? {
+  claim if result is some(bulletin) { bulletin.seal == seal }
+
   found = attempt(seal, pieces.first_items(max_rows), :unique_stretches, :usual)
   if found is not none or not (2 <= pieces.size <= few_pieces) { return found }
   attempt(seal, pieces, :no_stretch, :wary)
@@ -68,6 +72,8 @@ fn piece_together(seal: Seal, pieces: [Piece]) -> Bulletin? {
 }
 
 fn attempt(seal: Seal, pieces: [Piece], guide: Guide, caution: Caution) -> Bulletin? {
+  claim if result is some(bulletin) { bulletin.seal == seal }
+
   var lineup = Lineup.new(seal)
   for one in pieces {
     moves = lineup.fit(one.cells, guide, caution) else continue

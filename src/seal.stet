@@ -27,6 +27,10 @@ pub fn Seal.of(number: Number, text: [u8]) -> Seal {
 
 // Returns the seal that begins at `at`, if one does.
 pub fn Seal.at(text: [u8], at: Size) -> Seal? {
+  claim if result is some(seal) {
+    at + seal_size <= text.size and seal.printed == text[at..at + seal_size]
+  }
+
   printed = try text.slice(at, at + seal_size)
   if is_shaped(printed) { Seal { printed } } else { none }
 }
@@ -39,10 +43,16 @@ pub fn Seal.check(self) -> Int {
   @printed[5..].parse_digits(10) else panic("a seal has digits there")
 }
 
-// The CRC-32 of the number's digits, which the text's carries on from.
-pub fn Seal.crc_of_number(self) -> u32 { crc.crc32(0, @printed[1..4]) }
+pub fn Seal.matches(self, text: [u8]) -> Bool {
+  claim result == is_check_of(@printed, text)
 
-pub fn Seal.matches(self, text: [u8]) -> Bool { Int(crc.crc32(@crc_of_number(), text)) == @check() }
+  Int(crc.crc32(crc.crc32(0, @printed[1..4]), text)) == @check()
+}
+
+// The ticket's words: the check is the CRC-32 of the number's three digits followed by the text.
+pub spec fn is_check_of(printed: [u8], text: [u8]) -> Bool {
+  printed.size == 15 and value_of_digits(printed[5..], 10) == crc.crc32_of(0, printed[1..4] + text)
+}
 
 pub fn has_seal(text: [u8]) -> Bool {
   for at in 0..text.size {

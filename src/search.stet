@@ -52,6 +52,8 @@ fn layers_of(columns: [Column]) -> List<List<Node>> {
 data Fork { layer: Size, choice: Size, size: Size, extra: Int }
 
 pub fn find(seal: Seal, columns: [Column]) -> Bulletin? {
+  claim if result is some(bulletin) { bulletin.seal == seal }
+
   layers = layers_of(columns)
   var text = List<u8>(), forks = List<Fork>(), allowance = -1, next_allowance: Int? = 0
   for _ in 0..max_tries {
