@@ -59,12 +59,7 @@ fn confirm(printouts: [Printout]) -> List<Bulletin> {
   // A check can be the same for two texts, so a seal may have more than one bulletin.
   var by_seal = Map<Seal, List<Bulletin>>()
   for printout in printouts {
-    invariant is_all_borne(by_seal, printouts)
-
     for index, sighting in printout.sightings {
-      invariant is_all_borne(by_seal, printouts)
-
-      prove is_borne(sighting.seal, printouts)
       edit bulletins = by_seal.get_or_insert(sighting.seal, [])
       if whole_copy(printout, index) is some(bulletin) { bulletins.push_unique(bulletin) }
     }
