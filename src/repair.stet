@@ -19,6 +19,9 @@ const max_strays = 8
 
 const few_pieces = 6
 
+// With no corridor, the time to line a piece up grows with the square of its size.
+const max_unguided = 1000
+
 // Returns the bulletins that it finds for those seals.
 pub fn repair(wanted: [Seal], printouts: [Printout]) -> List<Bulletin> {
   claim every bulletin in result { wanted.has(bulletin.seal) }
@@ -67,8 +70,9 @@ fn piece_together(seal: Seal, pieces: [Piece]) -> Bulletin? {
 
   found = attempt(seal, pieces.first_items(max_rows), :unique_stretches, :usual)
   if found is not none or not (2 <= pieces.size <= few_pieces) { return found }
-  attempt(seal, pieces, :no_stretch, :wary)
-    else attempt(seal, pieces.reversed(), :no_stretch, :usual)
+  is_short = pieces.all(one => one.cells.size <= max_unguided)
+  guide: Guide = if is_short { :no_stretch } else { :unique_stretches }
+  attempt(seal, pieces, guide, :wary) else attempt(seal, pieces.reversed(), guide, :usual)
 }
 
 fn attempt(seal: Seal, pieces: [Piece], guide: Guide, caution: Caution) -> Bulletin? {
