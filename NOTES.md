@@ -64,6 +64,12 @@ None.
   the end of its line.
 - `combine` confirms only text that `send` could have sealed: one or more whole lines, with no blank
   line, mark or seal.
+- `combine` uses a copy with damaged seals, or none, if its text is like the others'. It doesn't
+  borrow from a copy that bears only another bulletin's seal. A seal within four characters of this
+  bulletin's may be its own, misheard.
+- A seal isn't pieced together. Some copy has to bear it whole, in the right shift.
+- The line end that `receive` adds after a cut-off bulletin's `~` doesn't count as heard.
+- If `combine` has nothing to print, it says on standard error that no bulletin was heard.
 - Two different texts that match the same seal are both confirmed, if each has a whole copy.
 - Only a line with nothing on it separates copies. A tab or a carriage return is a character that
   `receive` never prints. If the log's last line has no line end, `combine` adds one.

@@ -3,7 +3,8 @@
 A radio teleprinter receiver for a link that fades. Every character is sent twice. The receiver
 finds the bit alignment and which copy is which, merges the copies, recovers after slips, and prints
 bulletins with its doubts marked. It decodes with at most 48 bytes of state. A sender and a
-simulated link come with it.
+simulated link come with it, and so does a combiner, which makes one confirmed copy of a bulletin
+out of its damaged repeats.
 
     stet build -o tmp/icerx
     tmp/icerx send bulletins.txt | tmp/icerx receive
@@ -32,12 +33,40 @@ in the wrong shift, swap these two rows:
 Each command reads a file or standard input. `send` takes those characters, lower-case letters and
 spaces, with a blank line between bulletins. A signal is text, with a `0` or a `1` for each bit, so
 you can also damage one in an editor. `link --help` lists the link's settings. `receive` prints as
-the signal arrives, and exits with 1 if it marked anything or heard no bulletin. All three exit with
+the signal arrives, and exits with 1 if it marked anything or heard no bulletin. All four exit with
 2 for bad input or output that can't be written, and with 141 if their reader closes the pipe.
 
+## Sealing, repeating and combining
+    tmp/icerx send --number 41 --repeat 3 bulletins.txt |
+      tmp/icerx link | tmp/icerx receive | tmp/icerx combine
+
+`--repeat N` sends the whole series N times, from 1 to 9. `--number K` numbers the bulletins from K,
+and sends a seal such as `#041-2726168342` as a line before each one and again after it. A seal has
+the number, and the CRC-32 of those three digits and the text. `send` sends nothing if a number
+would be outside 1 to 999, or if text to be sealed holds something shaped like a seal.
+
+`combine` reads what `receive` printed, with the copies in any order. It confirms a bulletin when
+text from the copies matches a seal that one of them bears. It prints these, each with an empty line
+after it:
+
+| Entry | Meaning |
+|-|-|
+| `confirmed 041`, and the text | Each confirmed bulletin, once, by number. |
+| `not confirmed: 042 043` | The other numbers, from the lowest to the highest whose seal was confirmed or heard unflagged. |
+| `unconfirmed copy`, and a copy as it came | Each copy that has a seal which isn't confirmed, or has text and no seal. It may just be a spare copy whose seals were damaged. |
+
+It exits with 0 if it confirmed something and printed no other entry, and otherwise with 1. For a
+character that `receive` never prints, it prints nothing and exits with 2.
+
+If no copy is right as it stands, it lines the copies up place by place, and tries the likeliest
+texts that they could spell, reading each character in either shift. It never fills in a character
+that no copy heard, and it needs one whole seal. The search is limited, to 32 pieces of copies and
+about 12,000 texts for each seal. So it can miss a bulletin that's all there, most often when there
+are long gaps among lines that are nearly alike, or when a fragment with no seal overlaps no other.
+
 ## What the marks can't tell you
-Some damage looks just like a good signal, so no receiver could mark it. Bulletins carry no
-checksum, and the sender doesn't number them. So keep in mind:
+Some damage looks just like a good signal, so no receiver could mark it. So keep these in mind when
+you read what `receive` prints, or an unconfirmed copy:
 - **Text can be missing.** A slip of whole characters in text that repeats can drop text with no
   mark, even a whole waypoint. `0000 UTC` can print as `000 UTC`. Such a slip can also repeat text.
 - **A bulletin can end too soon.** Static can, rarely, fake a sign-off.
@@ -45,6 +74,15 @@ checksum, and the sender doesn't number them. So keep in mind:
   nothing says that a new bulletin began in it.
 - **A character can, rarely, be wrong,** even in a position. That takes damage that turns one copy
   into another character, and leaves the other copy within a bit of it.
+
+**A confirmed bulletin is free of all of those:** it has no missing, repeated or wrong text, doesn't
+end too soon, and isn't two bulletins joined. That rests on its check, which a wrong text passes one
+time in 2^32. So even a search that tries all its texts is fooled less than three times in a
+million. A seal is no defense against a forgery.
+
+A sealed bulletin can still be missed altogether. Its number is then listed under `not confirmed`,
+but only if it's between two that were heard. **A missed first or last bulletin can't show,** and
+nor can one that shares its number with a confirmed one. `combine` may then even exit with 0.
 
 ## On the air
 A word is ten bits with five ones, and only 32 such words are valid (src/code.stet). First copies
@@ -88,6 +126,15 @@ For whatever the receiver hands to the page:
 Unless it exits with 2, `receive` exits with 1 if its output has any mark or is empty, and with 0
 otherwise.
 
+For whatever copies `combine` has read:
+- Each bulletin that it confirms has a number and a text whose CRC-32 is its seal's check, and has
+  no marks. That's checked on every call, and it's proved that nothing skips the check.
+- That seal stands in one of the copies, once its brackets are ignored.
+- A copy is left out only if every seal that was found in it is confirmed. One in which none was
+  found is left out only if it has nothing but marks and white space.
+- The search is offered a character for a place only if a copy that's lined up there has it, in one
+  shift or the other.
+
 Also, each word of the code has five ones, flipping up to three bits never makes another valid word,
 and a word that's read one or two bits out of step is never valid.
 
@@ -101,6 +148,12 @@ are only tested:
 - That `receive` passes each bit to the receiver and each result to the page, that it cuts off an
   open bulletin when the signal ends, and when it exits with 2.
 - The page's line ends, the sender's shifts, the link and the size of the state.
+- The sender's seals and repeats, and that a sealed bulletin that crosses a clean link is confirmed.
+- That `combine` splits the log into copies and finds every seal, that it lines each character up at
+  its own place, and that the search takes only what it's offered. So it's only tested that no
+  character is made up.
+- How often piecing together succeeds, the numbers under `not confirmed`, how `combine` lays its
+  entries out, and its exit code.
 
 That a fade doesn't silently change a position is tested too, within the limits under "What the
 marks can't tell you". Fades and slips are tried all through positions in four styles, and in short
@@ -117,6 +170,19 @@ Each bulletin is counted by its first unmarked error.
 | `--fade-every 300 --fade-length 8` | 74% | 4 | 2 |
 | `--flip-every 30 --slip-every 0` | 32% | 0 | 0 |
 
-The receiver decodes about 130 million bits a second. To measure all that again, run:
+This is the share of 9,990 sealed route bulletins, of five lines each, that `combine` confirms. None
+was confirmed wrongly.
+
+| Link | Sent once | Twice | Three times | Nine times |
+|-|-|-|-|-|
+| the default | 11.7% | 94.2% | 99.9% | 100.0% |
+| `--fade-length 150` | 0.7% | 42.2% | 87.3% | 99.5% |
+| `--fade-every 300 --fade-length 8` | 12.0% | 94.9% | 99.9% | 100.0% |
+| `--flip-every 30 --slip-every 0` | 0.0% | 3.6% | 36.0% | 91.6% |
+
+On four cores, a log of 999 such bulletins, each sent nine times, takes `combine` half a second and
+50 MB on the default link, and under two seconds when hardly any can be confirmed. test/combine.sh
+runs both. The receiver decodes about 130 million bits a second. To measure that and both tables
+again, which takes a few minutes, run:
 
     stet build slow/measure.stet -o tmp/measure && tmp/measure

@@ -1,16 +1,21 @@
-// Repeats the measurements in README.md, and fails if its table is out of date. Each
+// Repeats the measurements in README.md, and fails if its tables are out of date. Each
 // bulletin with an unmarked error in a position goes to standard error.
 
 import io
 import random
+import /src/combiner
 import /src/link { Conditions, Link }
+import /src/log
 import /src/page { Page }
 import /src/receiver { Receiver }
+import /src/seal { Number }
 import /src/sender
 
 const readme: Str = embed "../README.md"
 
 const characters_to_send = 9_500_000
+
+const series_to_send = 10
 
 const usual = Conditions { fade_every: 1000, fade_length: 30, flip_every: 1000, slip_every: 5000 }
 
@@ -45,8 +50,8 @@ fn bulletin(edit rng: random.Rng) -> Text {
   lines.join("\n")
 }
 
-fn signal_of(text: Str) -> List<Bool> {
-  words = sender.compose(text).flat_map(symbols => sender.stagger(symbols))
+fn signal_of(text: Str, first_number: Number? = none) -> List<Bool> {
+  words = sender.compose(text, first_number).flat_map(symbols => sender.stagger(symbols))
   List.filled_by(10 * words.size, at => (words[at / 10] >> (9 - at % 10)) & 1 == 1)
 }
 
@@ -134,6 +139,31 @@ fn measure(conditions: Conditions) -> Tally {
   tally
 }
 
+// Sends series of 999 sealed bulletins, of five lines each, and returns the share that's confirmed.
+fn percent_confirmed(conditions: Conditions, repeats: Size) -> Text {
+  var rng = random.new(1), link = Link.new(conditions, 2), confirmed = 0
+  for _ in 0..series_to_send {
+    var texts = List<Text>(), entries = Set<Text>()
+    for number in 1..=999 {
+      text =
+        "{bulletin(edit rng)}\nhold at {position(edit rng)} until {rng.below(24).zero_pad(2)}00 utc"
+      entries.add("confirmed {number.zero_pad(3)}\n{text.upper_ascii()}")
+      texts.push(text)
+    }
+
+    heard = carried(signal_of(texts.join("\n\n"), 1).repeat(repeats), edit link)
+    printouts = log.read(received(heard))
+    printed = combiner.combine(printouts).printed().utf8_lossy()
+    for entry in printed.split_text("\n\n") {
+      if not entry.starts_with("confirmed") { continue }
+      if not entries.has(entry) { panic("a bulletin was confirmed that was never sent") }
+      confirmed += 1
+    }
+  }
+
+  "{(100.0 * F64(confirmed) / F64(999 * series_to_send)).to_fixed(1)}%"
+}
+
 fn main() -> u8 {
   var is_up_to_date = true, bits = 0, decoding = 0s
   for (name, conditions) in links {
@@ -146,8 +176,15 @@ fn main() -> u8 {
     decoding += tally.decoding
   }
 
+  for (name, conditions) in links {
+    shares = [1, 2, 3, 9].map(repeats => percent_confirmed(conditions, repeats))
+    row = "| {name} | {shares.join(" | ")} |"
+    Console.print(row)
+    if not readme.lines().has(row) { is_up_to_date = false }
+  }
+
   Console.print("Decoded {bits / decoding.micros()} million bits a second.")
   if is_up_to_date { return 0 }
-  Log.line("README.md's table doesn't have those rows")
+  Log.line("README.md's tables don't have those rows")
   1
 }
