@@ -380,3 +380,13 @@ test "every sealed bulletin that crosses a clean link is confirmed" (keys: List<
     expect run_command("combine", input: heard) == CommandResult { stdout: expected }
   })
 }
+
+test "the pipeline in README.md confirms both sample bulletins" with scenarios {
+  with_tool(() => {
+    sent = run_command("send --number 41 --repeat 3", input: samples).stdout
+    heard = run_command("receive", input: run_command("link", input: sent).stdout).stdout
+    expect run_command("combine", input: heard) == CommandResult {
+      stdout: "confirmed 041\n{samples.replace("\n\n", "\n\nconfirmed 042\n")}\n",
+    }
+  })
+}

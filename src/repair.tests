@@ -119,3 +119,23 @@ test "a long bulletin is pieced together too" {
 
   expect is_repaired(lines.join(""), ["$|{damaged[0].join("")}$", "$|{damaged[1].join("")}$"])
 }
+
+type Fate = kept | lost_in_first | lost_in_second | lost_in_both
+type Place = Int where 0 <= it < 36
+
+test "two copies with losses are enough just if each character is in one of them" (
+  losses: List<(Place, Fate)>,
+) {
+  text = "TO 78-15.5N 011-00.0E|STEER 000 UTC|"
+  fates = Map.of_pairs(losses)
+  copies = [Fate.lost_in_first, :lost_in_second].map(own => {
+    heard = List.filled_by(text.size, at => {
+      fate = fates.get(at) else Fate.kept
+      if fate == own or fate is :lost_in_both { "[_]" } else { text[at..at + 1] }
+    })
+
+    "$|{heard.join("")}$"
+  })
+
+  expect is_repaired(text, [copies[0], copies[1]]) == not fates.values().has(:lost_in_both)
+}
