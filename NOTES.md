@@ -1,7 +1,12 @@
 # Notes
 
 ## Open questions
-None.
+- Should `send --number` drop the spaces at the end of a line before it seals the text? Today the
+  check covers them, and in a log they look just like padding. Ignoring them all would break rule 13,
+  so `combine` keeps those that a whole copy needs to match its seal. But it can't piece such a
+  bulletin together from damaged copies. And padding can hide how many spaces there were, so rule 13
+  holds for such a bulletin in a padded log only within the limits that README.md gives. Dropping
+  them in `send` would end both problems, but the ticket says that `send` is unchanged.
 
 ## Rules that must always hold
 1. A fade or a slip doesn't change a position without leaving a mark, except where the damaged
@@ -28,6 +33,9 @@ None.
 12. No character is made up to fit a check. Each was heard at its place in some copy, in either
     shift.
 13. A sealed bulletin that crosses a clean link is always confirmed.
+14. A log gives the same entries and exit code with either kind of line end.
+15. No space is taken for padding if a character or a mark follows it on its line, other than more
+    spaces.
 
 ## Other rules
 - A doubtful shift still takes effect.
@@ -71,5 +79,6 @@ None.
 - The line end that `receive` adds after a cut-off bulletin's `~` doesn't count as heard.
 - If `combine` has nothing to print, it says on standard error that no bulletin was heard.
 - Two different texts that match the same seal are both confirmed, if each has a whole copy.
-- Only a line with nothing on it separates copies. A tab or a carriage return is a character that
-  `receive` never prints. If the log's last line has no line end, `combine` adds one.
+- If the log's last line has no line end, `combine` adds one. A carriage return that's the log's last
+  byte is refused, and so is one that has padding between it and the line feed.
+- For rule 12, a space at the end of a line counts as heard only if that copy's line has it in the log.
