@@ -1,5 +1,5 @@
-// Reads what `receive` printed. A printout is one copy of a bulletin, or whatever else stands
-// between two empty lines.
+// Reads what `receive` printed, perhaps as a terminal saved it. A printout is one copy of a
+// bulletin, or whatever else stands between two empty lines.
 
 import ./code { symbol_of }
 import ./seal { Seal, seal_size }
@@ -34,11 +34,22 @@ pub fn is_mark(byte: u8) -> Bool {
   byte == '[' or byte == ']' or byte == conflict_mark or byte == lost_mark or byte == gap_mark
 }
 
-pub fn read(log: [u8]) -> List<Printout> {
-  if log.find_where(byte => symbol_of(byte) is none and not is_mark(byte)) is some(at) {
-    fail NeverPrinted { position: at + 1 }
+pub fn read(log: [u8]) -> List<Printout> { printouts_of(with_plain_line_ends(log)) }
+
+// Drops the carriage return of each line end, and refuses any other byte that `receive` never
+// prints.
+fn with_plain_line_ends(log: [u8]) -> List<u8> {
+  var plain = List<u8>()
+  for at, byte in log {
+    if byte == '\r' and log.get(at + 1) == '\n' { continue }
+    if symbol_of(byte) is none and not is_mark(byte) { fail NeverPrinted { position: at + 1 } }
+    plain.push(byte)
   }
 
+  plain
+}
+
+fn printouts_of(log: [u8]) -> List<Printout> {
   var printouts = List<Printout>(), printed = List<u8>()
   for line in log.split('\n') {
     if not line.is_empty() {

@@ -14,6 +14,16 @@ test "only what receive prints is read" {
   }
 }
 
+test "each line may have either kind of line end" {
+  (first, second, third) = (each("\n", "\r\n"), each("\n", "\r\n"), each("\n", "\r\n"))
+  expect read("A [B]{first}C{second}{third}D{first}") == read("A [B]\nC\n\nD\n")
+}
+
+test "a tab is refused, and so is a carriage return that isn't just before a line feed" {
+  rest = each("\r", "\rB\n", "\r\r\n", "\r \n", "\t\r\n")
+  expect read("A\r\n\r\n{rest}") fails NeverPrinted { position: 6 }
+}
+
 // Each seal that the text bears, in brackets unless it's unflagged.
 fn seals_in(text: Str) -> Text {
   read(text)[0].sightings

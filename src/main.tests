@@ -337,6 +337,48 @@ test "combine prints nothing for a character that receive never prints" with sce
   })
 }
 
+test "combine counts padding and carriage returns in a refused byte's position" with scenarios {
+  with_tool(() => {
+    stray_return = "#041-2726168342  \r\nSTEER 042  \r\n#041-2726168342\r\n\r\nALL\rSHIPS\r\n"
+    expect run_command("combine", input: stray_return)
+      == refusal("byte 55 of the log isn't one that receive prints")
+
+    tab = "#041-2726168342\r\nSTEER 042\t\r\n#041-2726168342\r\n\r\n"
+    expect run_command("combine", input: tab)
+      == refusal("byte 27 of the log isn't one that receive prints")
+  })
+}
+
+// What a terminal saves, if it pads each line out to a width and then ends it so.
+fn saved(printed: Str, width: Size, line_end: Str) -> Text {
+  printed.lines().map(line => line.pad_end(width) + line_end).join("")
+}
+
+test "combine reads a perfect log that was saved from a terminal" with scenarios {
+  heard = """
+    #041-2726168342
+    STEER 042
+    #041-2726168342
+
+    #042-1528004509
+    HOLD AT 79-10.0N 018-00.0E
+    UNTIL 0600 UTC
+    #042-1528004509
+    """
+  entries = """
+    confirmed 041
+    STEER 042
+
+    confirmed 042
+    HOLD AT 79-10.0N 018-00.0E
+    UNTIL 0600 UTC
+    """
+  with_tool(() => {
+    expect run_command("combine", input: saved("{heard}\n\n", 0, "\r\n"))
+      == CommandResult { stdout: "{entries}\n\n" }
+  })
+}
+
 test "combine exits with 1 if there's nothing to print" with scenarios {
   with_tool(() => {
     expect run_command("combine", input: each("", "[~_]\n\n"))
