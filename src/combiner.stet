@@ -1,6 +1,7 @@
 // Works out which bulletins a log confirms, and what's left over.
 
 import ./bulletin { Bulletin }
+import ./end_spaces
 import ./log { Printout }
 import ./repair { repair }
 import ./seal { Seal, seal_size }
@@ -85,7 +86,13 @@ fn whole_copy(printout: Printout, index: Size) -> Bulletin? {
   closing = try printout.sightings.get(index + 1)
   if closing.seal != opening.seal { return none }
   between = printout.text[opening.at + seal_size..closing.at]
-  Bulletin.confirm(opening.seal, try between.strip_prefix("\n"))
+  text = try between.strip_prefix("\n")
+  if Bulletin.confirm(opening.seal, text) is some(bulletin) { return bulletin }
+
+  // Some of what was taken for padding may have been sent, and sealed.
+  padding = printout.padding[opening.line + 1..closing.line]
+  if padding.all(size => size == 0) { return none }
+  end_spaces.confirm(opening.seal, text, padding)
 }
 
 fn missing_numbers(confirmed: [Bulletin], printouts: [Printout]) -> List<Int> {

@@ -41,3 +41,16 @@ test "a copy with a damaged seal is printed, though its bulletin is confirmed" {
   expect combined([damaged, sealed(41, "STEER 042\n")])
     == "confirmed 041\nSTEER 042\n\nunconfirmed copy\n{damaged}\n"
 }
+
+test "spaces that were sealed at the end of a line are kept, with either kind of line end" {
+  text = "STEER 042 \nHOLD\nEND{" ".repeat(2000)}\n"
+  heard = sealed(1, "A\n") + sealed(2, text)
+  expect combined([heard.replace("\n", each("\n", "\r\n"))])
+    == "confirmed 001\nA\n\nconfirmed 002\n{text}\n"
+}
+
+test "a sealed space that the log lacks isn't made up" {
+  trimmed = sealed(1, "A  \nB\n").replace(" ", "")
+  expect combined([trimmed.replace("A", each("A", "A ")).replace("B", each("B", "B   "))])
+    == "not confirmed: 001\n\nunconfirmed copy\n{trimmed}\n"
+}

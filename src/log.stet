@@ -15,13 +15,14 @@ NeverPrinted is Shown {
 // doubtful symbol may have come just before it.
 pub type Flag = plain | follows_bracket | flagged
 
-// A seal, and where it begins in a printout's text.
-pub data Sighting { seal: Seal, at: Size, is_unflagged: Bool }
+// A seal, where it begins in a printout's text, and the index of its line.
+pub data Sighting { seal: Seal, at: Size, line: Size, is_unflagged: Bool }
 
 pub type Printout {
-  pub readonly printed: List<u8>,  // exactly as it came, with its last line end
-  pub readonly text: List<u8>,     // that, without the brackets
-  pub readonly flags: List<Flag>,  // one for each character of the text
+  pub readonly printed: List<u8>,    // as it came, but with no padding, and with plain line ends
+  pub readonly text: List<u8>,       // that, without the brackets
+  pub readonly flags: List<Flag>,    // one for each character of the text
+  pub readonly padding: List<Size>,  // how many spaces each line ended with
   pub readonly sightings: List<Sighting>,
 }
   claim @text == @printed.filter(byte => byte is not '[' | ']')
@@ -50,30 +51,36 @@ fn with_plain_line_ends(log: [u8]) -> List<u8> {
 }
 
 fn printouts_of(log: [u8]) -> List<Printout> {
-  var printouts = List<Printout>(), printed = List<u8>()
-  for line in log.split('\n') {
+  var printouts = List<Printout>(), printed = List<u8>(), padding = List<Size>()
+  for padded in log.split('\n') {
+    line = without_padding(padded)
     if not line.is_empty() {
       printed.extend(line)
       printed.push('\n')
+      padding.push(padded.size - line.size)
     } else if not printed.is_empty() {
-      printouts.push(Printout.new(replace(edit printed, [])))
+      printouts.push(Printout.new(replace(edit printed, []), replace(edit padding, [])))
     }
   }
 
-  if not printed.is_empty() { printouts.push(Printout.new(printed)) }
+  if not printed.is_empty() { printouts.push(Printout.new(printed, padding)) }
   printouts
 }
 
-fn Printout.new(take printed: List<u8>) -> Printout {
+fn without_padding(line: [u8]) -> [u8] { line.trim_end_chars(" ") }
+
+fn Printout.new(take printed: List<u8>, take padding: List<Size>) -> Printout {
   text = printed.filter(byte => byte is not '[' | ']')
   flags = flags_of(printed)
-  var sightings = List<Sighting>()
-  for at in 0..text.size {
+  var sightings = List<Sighting>(), line: Size = 0
+  for at, character in text {
+    if character == '\n' { line += 1 }
     seal = Seal.at(text, at) else continue
-    sightings.push(Sighting { seal, at, is_unflagged: not flags[at..at + seal_size].has(:flagged) })
+    is_unflagged = not flags[at..at + seal_size].has(:flagged)
+    sightings.push(Sighting { seal, at, line, is_unflagged })
   }
 
-  Printout { printed, text, flags, sightings }
+  Printout { printed, text, flags, padding, sightings }
 }
 
 fn flags_of(printed: [u8]) -> List<Flag> {

@@ -1,7 +1,14 @@
-test "empty lines separate the printouts, which keep every other byte" {
+test "empty lines separate the printouts, which keep every other byte but padding" {
   expect read("\nA [B]\n \nC\n\n\n\n[~]\n\nD").map(printout => printout.printed.utf8_lossy())
-    == ["A [B]\n \nC\n", "[~]\n", "D\n"]
+    == ["A [B]\n", "C\n", "[~]\n", "D\n"]
   expect read(each("", "\n\n")).is_empty()
+}
+
+test "only the spaces that end a line are padding" {
+  (padding, end) = (" ".repeat(each(0, 1, 500)), each("", "\n", "\r\n"))
+  line = each("  A  B", "[A ]", "[ ]", "A []", "A ~", " _", "[A")
+  expect read("{line}{padding}{end}").map(printout => printout.printed.utf8_lossy()) == ["{line}\n"]
+  expect read("{padding}{end}").is_empty()
 }
 
 test "only what receive prints is read" {

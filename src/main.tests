@@ -195,10 +195,11 @@ test "link refuses a negative mean, and a byte that isn't a bit" with scenarios 
   })
 }
 
-// Both texts are given without their last two line ends.
+// Both texts are given without their last two line ends. The log is tried as it is, and as a
+// terminal may save it.
 fn expect_combined(heard: Str, entries: Str, exit_code: u8) {
   with_tool(() => {
-    expect run_command("combine", input: "{heard}\n\n")
+    expect run_command("combine", input: saved("{heard}\n\n", each(0, 40, 60), each("\n", "\r\n")))
       == CommandResult { exit_code, stdout: "{entries}\n\n" }
   })
 }
@@ -373,9 +374,40 @@ test "combine reads a perfect log that was saved from a terminal" with scenarios
     HOLD AT 79-10.0N 018-00.0E
     UNTIL 0600 UTC
     """
+  expect_combined(heard, entries, exit_code: 0)
+}
+
+test "combine keeps the other spaces, and ignores padding on a last line with no end"
+    with scenarios {
   with_tool(() => {
-    expect run_command("combine", input: saved("{heard}\n\n", 0, "\r\n"))
-      == CommandResult { stdout: "{entries}\n\n" }
+    heard = "#007-1478456933 \r\nWAYPOINTS\n  1  78-15.2N  015-30.5E   \r\n#007-1478456933  "
+    expect run_command("combine", input: heard)
+      == CommandResult { stdout: "confirmed 007\nWAYPOINTS\n  1  78-15.2N  015-30.5E\n\n" }
+  })
+}
+
+test "combine prints an unconfirmed copy without padding, and with plain line ends" with scenarios {
+  heard = "#041-2726168342 \r\nSTEER 042 \r\n#041-2726168342 \r\n   \r\n"
+    + "  ALL  SHIPS [STOP ]  \r\n \n[~_]  \n  \n"
+    + "#042-1528004509  \nHOLD AT 7[_-10.0]N 018-00.0E \r\nUNTIL 0600 UTC   \n#042-1528004509\r\n\r\n"
+  entries = """
+    confirmed 041
+    STEER 042
+
+    not confirmed: 042
+
+    unconfirmed copy
+      ALL  SHIPS [STOP ]
+
+    unconfirmed copy
+    #042-1528004509
+    HOLD AT 7[_-10.0]N 018-00.0E
+    UNTIL 0600 UTC
+    #042-1528004509
+    """
+  with_tool(() => {
+    expect run_command("combine", input: heard)
+      == CommandResult { exit_code: 1, stdout: "{entries}\n\n" }
   })
 }
 
