@@ -2,7 +2,7 @@
 
 import ./bulletin { Bulletin }
 import ./end_spaces
-import ./log { Printout }
+import ./log { Printout, is_mark }
 import ./repair { repair }
 import ./seal { Seal, seal_size }
 
@@ -92,7 +92,14 @@ fn whole_copy(printout: Printout, index: Size) -> Bulletin? {
   // Some of what was taken for padding may have been sent, and sealed.
   padding = printout.padding[opening.line + 1..closing.line]
   if padding.all(size => size == 0) { return none }
-  end_spaces.confirm(opening.seal, text, padding)
+  if end_spaces.confirm(opening.seal, text, padding) is some(bulletin) { return bulletin }
+
+  // A search is only worth its time and its risk for a copy that seems to have crossed a clean
+  // link.
+  is_marked = printout.flags[opening.at..closing.at].any(flag => flag is not :plain)
+    or text.any(byte => is_mark(byte))
+  if is_marked { return none }
+  end_spaces.find(opening.seal, text, padding, seal_padding: printout.padding[opening.line])
 }
 
 fn missing_numbers(confirmed: [Bulletin], printouts: [Printout]) -> List<Int> {

@@ -54,3 +54,18 @@ test "a sealed space that the log lacks isn't made up" {
   expect combined([trimmed.replace("A", each("A", "A ")).replace("B", each("B", "B   "))])
     == "not confirmed: 001\n\nunconfirmed copy\n{trimmed}\n"
 }
+
+test "any number of sealed spaces are found if each line is given the same padding" {
+  text = "STEER 042     \nHOLD\n".repeat(20)
+  expect combined([sealed(1, text).replace("\n", each(" \n", "   \r\n"))])
+    == "confirmed 001\n{text}\n"
+}
+
+test "sealed spaces are searched for only in a copy with no marks" {
+  heard = sealed(1, "A \nB\n").replace("B", "B   ")
+  expect combined([heard]) == "confirmed 001\nA \nB\n\n"
+
+  flagged = heard.replace("B", "[B]")
+  expect combined([flagged])
+    == "not confirmed: 001\n\nunconfirmed copy\n{flagged.replace(" ", "")}\n"
+}

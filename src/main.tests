@@ -451,7 +451,20 @@ test "every sealed bulletin that crosses a clean link is confirmed" (keys: List<
       expected.add("confirmed {number.zero_pad(3)}\n{lines.join("\n")}\n\n")
     }
 
-    expect run_command("combine", input: heard) == CommandResult { stdout: expected }
+    for line_end in ["\n", "\r\n", " \n", "   \r\n"] {
+      expect run_command("combine", input: heard.replace("\n", line_end))
+        == CommandResult { stdout: expected }
+    }
+  })
+}
+
+test "a bulletin that was sent with a space at a line's end is confirmed from a saved log"
+    with scenarios {
+  with_tool(() => {
+    sent = run_command("send --number 41", input: "STEER 042 \nHOLD\nUNTIL 0600  \n").stdout
+    heard = run_command("receive", input: sent).stdout
+    expect run_command("combine", input: saved(heard, each(0, 11, 80), each("\n", "\r\n")))
+      == CommandResult { stdout: "confirmed 041\nSTEER 042 \nHOLD\nUNTIL 0600  \n\n" }
   })
 }
 
