@@ -37,9 +37,43 @@ pub fn is_mark(byte: u8) -> Bool {
 
 pub fn read(log: [u8]) -> List<Printout> { printouts_of(with_plain_line_ends(log)) }
 
+// `saved` is `plain` with a carriage return before some of its line feeds, or all of them.
+pub proof fn line_ends_make_no_difference(saved: [u8], plain: [u8]) {
+  require plain == saved.filter(byte => byte != '\r')
+  require every at in 0..saved.size {
+    if saved[at] == '\r' { saved.get(at + 1) == '\n' }
+  }
+
+  // Either both are refused, or both give the same printouts.
+  claim (some(with_plain_line_ends(saved)) catch _ { none })
+    == (some(with_plain_line_ends(plain)) catch _ { none })
+  claim if read(saved) returns printouts {
+    if read(plain) returns others { printouts == others }
+  }
+
+  prove plain.filter(byte => byte != '\r') == plain
+  prove (every at in 0..saved.size { not is_refused(saved, at) })
+    == saved.all(byte => byte == '\r' or symbol_of(byte) is not none or is_mark(byte))
+  prove (every at in 0..plain.size { not is_refused(plain, at) })
+    == plain.all(byte => symbol_of(byte) is not none or is_mark(byte))
+}
+
+spec fn is_refused(log: [u8], at: Int) -> Bool {
+  byte = log.get(at) else return false
+  match byte {
+    '\t' => true
+    '\r' => log.get(at + 1) != '\n'
+    else => symbol_of(byte) is none and not is_mark(byte)
+  }
+}
+
 // Drops the carriage return of each line end, and refuses any other byte that `receive` never
 // prints.
 fn with_plain_line_ends(log: [u8]) -> List<u8> {
+  claim if succeeds { result == log.filter(byte => byte != '\r') }
+  claim succeeds == every at in 0..log.size { not is_refused(log, at) }
+  claim if fails NeverPrinted { position } { is_refused(log, position - 1) }
+
   var plain = List<u8>()
   for at, byte in log {
     if byte == '\r' and log.get(at + 1) == '\n' { continue }
@@ -67,7 +101,14 @@ fn printouts_of(log: [u8]) -> List<Printout> {
   printouts
 }
 
-fn without_padding(line: [u8]) -> [u8] { line.trim_end_chars(" ") }
+fn without_padding(line: [u8]) -> [u8] {
+  // Only spaces are taken, with nothing else after them, and none is left at the end.
+  claim line.starts_with(result)
+  claim every at in result.size..line.size { line[at] == ' ' }
+  claim result.last() != ' '
+
+  line.trim_end_chars(" ")
+}
 
 fn Printout.new(take printed: List<u8>, take padding: List<Size>) -> Printout {
   text = printed.filter(byte => byte is not '[' | ']')
