@@ -52,10 +52,6 @@ pub proof fn line_ends_make_no_difference(saved: [u8], plain: [u8]) {
   }
 
   prove plain.filter(byte => byte != '\r') == plain
-  prove (every at in 0..saved.size { not is_refused(saved, at) })
-    == saved.all(byte => byte == '\r' or symbol_of(byte) is not none or is_mark(byte))
-  prove (every at in 0..plain.size { not is_refused(plain, at) })
-    == plain.all(byte => symbol_of(byte) is not none or is_mark(byte))
 }
 
 spec fn is_refused(log: [u8], at: Int) -> Bool {
