@@ -477,3 +477,23 @@ test "the pipeline in README.md confirms both sample bulletins" with scenarios {
     }
   })
 }
+
+data Ending { padding: u8, has_return: Bool }
+
+test "however each line of a noisy log is saved, combine's answer is the same" (
+  endings: [Ending; 7],
+  seed: Int,
+) with scenarios {
+  with_tool(() => {
+    sent = run_command("send --number 1 --repeat 3", input: " AT  78N\nHOLD\n\nGO 042").stdout
+    heard =
+      run_command("receive", input: run_command("link --seed={seed}", input: sent).stdout).stdout
+    var padded = ""
+    for index, line in heard.lines() {
+      Ending { padding, has_return } = endings[index % endings.size]
+      padded.add(line + " ".repeat(padding) + if has_return { "\r\n" } else { "\n" })
+    }
+
+    expect run_command("combine", input: padded) == run_command("combine", input: heard)
+  })
+}

@@ -53,6 +53,14 @@ hear 9
 confirm
 test "$count" -eq 999
 
+# The same log, saved from a wide terminal.
+mv log plain_log
+mv printed plain_printed
+awk '{ printf "%-200s\r\n", $0 }' plain_log > log
+confirm
+cmp plain_printed printed
+mv plain_log log
+
 # The search takes longest when it fails. Here no copy has an R, in either shift.
 tr 'R)' '__' < log > worse
 mv worse log
