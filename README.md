@@ -56,13 +56,31 @@ after it:
 | `unconfirmed copy`, and a copy as it came | Each copy that has a seal which isn't confirmed, or has text and no seal. It may just be a spare copy whose seals were damaged. |
 
 It exits with 0 if it confirmed something and printed no other entry, and otherwise with 1. For a
-character that `receive` never prints, it prints nothing and exits with 2.
+log that it refuses, it prints nothing and exits with 2.
 
 If no copy is right as it stands, it lines the copies up place by place, and tries the likeliest
 texts that they could spell, reading each character in either shift. It never fills in a character
 that no copy heard, and it needs one whole seal. The search is limited, to 32 pieces of copies and
 about 12,000 texts for each seal. So it can miss a bulletin that's all there, most often when there
 are long gaps among lines that are nearly alike, or when a fragment with no seal overlaps no other.
+
+## The logs that `combine` reads
+A log can be just what `receive` printed, or be saved from a terminal window or copied off its screen:
+- Each line can end with a line feed, or with a carriage return and a line feed. The last needs
+  neither.
+- Any number of spaces at the end of a line are padding, and are ignored. A line with nothing else is
+  empty, so it separates copies. All other spaces are text, even just before a closing bracket.
+- An unconfirmed copy is printed without its padding, and with plain line ends.
+- A log is refused if it has a tab, a carriage return anywhere else, or any other character that
+  `receive` never prints. The message gives that byte's position in the log as it was saved.
+
+**Don't end a line of a sealed bulletin with spaces.** Its check covers them, and they look just like
+padding. So such a bulletin isn't pieced together from damaged copies. It's confirmed, and printed
+with those spaces, if one whole copy still has them, and any of these is true:
+- No padding was added to the copy.
+- It has no marks, and the same number of spaces was added to each line.
+- It has no marks, and one of 1,000 guesses finds which spaces were sent. That's enough for 7 spaces
+  among 5 lines, 2 among 43, or 1 among 999.
 
 ## What the marks can't tell you
 Some damage looks just like a good signal, so no receiver could mark it. So keep these in mind when
@@ -78,6 +96,7 @@ you read what `receive` prints, or an unconfirmed copy:
 **A confirmed bulletin is free of all of those:** it has no missing, repeated or wrong text, doesn't
 end too soon, and isn't two bulletins joined. That rests on its check, which a wrong text passes one
 time in 2^32. So even a search that tries all its texts is fooled less than three times in a
+million. Guessing at the spaces of a padded copy that's wrong, but has no marks, adds one in four
 million. A seal is no defense against a forgery.
 
 A sealed bulletin can still be missed altogether. Its number is then listed under `not confirmed`,
@@ -126,6 +145,12 @@ For whatever the receiver hands to the page:
 Unless it exits with 2, `receive` exits with 1 if its output has any mark or is empty, and with 0
 otherwise.
 
+For any log that `combine` is given:
+- Either kind of line end, in any mix, gives the same copies to combine, or else is refused either way.
+- A tab, or a carriage return that isn't just before a line feed, is refused. The position that's
+  reported is that of a refused byte, in the log as it was saved.
+- What's taken off a line as padding is all the spaces at its end, and nothing else.
+
 For whatever copies `combine` has read:
 - Each bulletin that it confirms has a number and a text whose CRC-32 is its seal's check, and has
   no marks. That's checked on every call, and it's proved that nothing skips the check.
@@ -149,9 +174,10 @@ are only tested:
   open bulletin when the signal ends, and when it exits with 2.
 - The page's line ends, the sender's shifts, the link and the size of the state.
 - The sender's seals and repeats, and that a sealed bulletin that crosses a clean link is confirmed.
-- That `combine` splits the log into copies and finds every seal, that it lines each character up at
-  its own place, and that the search takes only what it's offered. So it's only tested that no
-  character is made up.
+- That `combine` splits the log into lines and copies and finds every seal, that it lines each
+  character up at its own place, and that the search takes only what it's offered. So it's only
+  tested that no character is made up.
+- Finding the spaces that were sealed at a line's end, and that padding otherwise changes no entry.
 - How often piecing together succeeds, the numbers under `not confirmed`, how `combine` lays its
   entries out, and its exit code.
 
@@ -182,7 +208,10 @@ was confirmed wrongly.
 
 On four cores, a log of 999 such bulletins, each sent nine times, takes `combine` half a second and
 50 MB on the default link, and under two seconds when hardly any can be confirmed. test/combine.sh
-runs both. The receiver decodes about 130 million bits a second. To measure that and both tables
-again, which takes a few minutes, run:
+runs both. Padding the first to 200 columns adds under a tenth of a second, and about 20 MB. If every
+copy uses up its guesses at sealed spaces, it takes about four seconds.
+
+The receiver decodes about 130 million bits a second. To measure that and both tables again, which
+takes a few minutes, run:
 
     stet build slow/measure.stet -o tmp/measure && tmp/measure
