@@ -115,6 +115,9 @@ four words around the valid copy were spoiled. Even two copies that agree are fl
 words make better sense at another alignment.
 
 ## What's proved
+Here a *loss* is a symbol with no valid copy, a *conflict* is one whose two valid copies disagree, and
+a *lone copy* is the only valid one of the two. A symbol is *sure* if it was read with no doubt.
+
 For every bit that the receiver hears, in any state:
 - Once it's aligned, a character with one valid copy and one invalid copy is printed, and so is one
   whose copies agree. The copies are two ten-bit words of the signal, 70 bits apart.
@@ -136,7 +139,7 @@ For every bit that the receiver hears, in any state:
   conflicts. A character with one valid copy is never counted as either.
 - Decoding never allocates memory or crashes.
 
-For whatever the receiver hands to the page:
+When what was decoded is laid out on the page:
 - Each character is printed once, inside brackets if it's flagged and outside them if it isn't. A
   flagged line end comes right after the closing bracket.
 - Only the end of a bulletin makes a blank line.
@@ -145,20 +148,22 @@ For whatever the receiver hands to the page:
 Unless it exits with 2, `receive` exits with 1 if its output has any mark or is empty, and with 0
 otherwise.
 
-For any log that `combine` is given:
-- Either kind of line end, in any mix, gives the same copies to combine, or else is refused either way.
-- A tab, or a carriage return that isn't just before a line feed, is refused. The position that's
-  reported is that of a refused byte, in the log as it was saved.
-- What's taken off a line as padding is all the spaces at its end, and nothing else.
+For the steps that `combine` takes to read a log:
+- It makes no difference which kind of line end each line has.
+- A tab is refused, and so is a carriage return that isn't just before a line feed. The position
+  that's reported is that of a refused byte, in the log as it was saved.
+- Taking the padding off a line removes all the spaces at its end, and nothing else.
 
-For whatever copies `combine` has read:
-- Each bulletin that it confirms has a number and a text whose CRC-32 is its seal's check, and has
-  no marks. That's checked on every call, and it's proved that nothing skips the check.
+For whatever copies of bulletins `combine` has read:
+- A confirmed bulletin has no marks, and its number and text match its seal. That's checked on every
+  call, and it's proved that nothing skips the check.
 - That seal stands in one of the copies, once its brackets are ignored.
 - A copy is left out only if every seal that was found in it is confirmed. One in which none was
-  found is left out only if it has nothing but marks and white space.
-- The search is offered a character for a place only if a copy that's lined up there has it, in one
-  shift or the other.
+  found is left out only if it has nothing but marks and white space. **That doesn't mean that all
+  the text that was heard is printed.** If a fade joins a confirmed bulletin to one whose seals are
+  both damaged, the whole copy is left out, and `combine` may even exit with 0.
+- When copies are pieced together, the only characters on offer for a place are those that a copy
+  has there, in one shift or the other.
 
 Also, each word of the code has five ones, flipping up to three bits never makes another valid word,
 and a word that's read one or two bits out of step is never valid.
@@ -174,9 +179,10 @@ are only tested:
   open bulletin when the signal ends, and when it exits with 2.
 - The page's line ends, the sender's shifts, the link and the size of the state.
 - The sender's seals and repeats, and that a sealed bulletin that crosses a clean link is confirmed.
-- That `combine` splits the log into lines and copies and finds every seal, that it lines each
-  character up at its own place, and that the search takes only what it's offered. So it's only
-  tested that no character is made up.
+- That `combine` takes the padding off every line, splits the log into lines and copies, finds every
+  seal, and prints just what it confirmed and kept.
+- That no character is made up. That needs `combine` to line each character up at its own place, and
+  to take only what's on offer there.
 - Finding the spaces that were sealed at a line's end, and that padding otherwise changes no entry.
 - How often piecing together succeeds, the numbers under `not confirmed`, how `combine` lays its
   entries out, and its exit code.
