@@ -1,5 +1,91 @@
 # Reviews
 
+## 2027-01-07, second review, of f600b70
+Two bugs were found. Neither prints wrong text without a mark, or confirms it.
+
+### Bugs
+**1. After one slip in five-figure groups, `receive` doesn't recover until the bulletin ends.** Put
+this in groups.txt:
+
+    ICE EDGE LATITUDES
+    78110 78140 78120 78160 78130
+    78170 78150 78190 78120 78180
+    78140 78110 78160 78130 78170
+    78150 78180 78120 78190 78140
+
+Then drop one bit, and leave the rest of the signal perfect:
+
+    icerx send groups.txt | sed '11s/.//' | icerx receive
+
+It should mark a few characters at the slip, and print the other groups as they were sent. SPEC.md
+says that it "recovers after slips", NOTES.md's rule 6 says so too, and both copies of every later
+character arrived intact. But not one of the 20 groups can be read, and their line ends are lost. It
+prints this, with the second line wrapped here, and exits with 1:
+
+    ICE EDGE LATITUDES
+    [781__~1?0] 78[1?0] 78[1?0] 78[1?0?781?0?781?0] 78[1?0] 78[1?0] 78[1?0?781?0?781?0] 78[1?0]
+    78[1?0] 78[1?0?781?0?781?0] 78[1?0] 78[1?0] 78[1?0?~40]
+
+- Dropping any one of 854 of that signal's 3,660 bits gives eight or more `?`. The default link does it
+  too, as with `link --seed 104`. With 400 such lines, one dropped bit gave 2,591 `?`.
+- It was seen where each group differs from the last in one figure, in a column such as `042.6`,
+  `042.9`, and for shorter stretches in a grid of mostly `99999`. It wasn't seen in groups of four or
+  six, or of five random figures. In route text, a slip's `_`, `?` and `~` spanned at most 7 characters.
+- A late start on a clean signal does the same: leave out the first 805 bits.
+- On the default link, 506 of 5,000 bulletins of 32 such groups had 15 or more `?`, and none did with
+  `--slip-every 0`. Sealed and sent twice, 830 of 999 were confirmed, against 940 or more with groups
+  of four or six.
+
+**2. Two logs that each confirm a bulletin can fail to confirm it when they're put together.**
+
+    for seed in 20 21; do
+      icerx send --number 41 --repeat 9 bulletins.txt |
+        icerx link --fade-length 150 --seed $seed | icerx receive > log$seed
+    done
+    cat log20 log21 | icerx combine
+
+It should confirm 041 and 042, as `combine log20` and `combine log21` each do. The joined log has
+every copy that they have, and a crew that listens to a second broadcast expects to do no worse. But
+in either order it prints `not confirmed: 042`, and exits with 1.
+
+README.md does say that the search can miss a bulletin that's all there, but not that more copies make
+that likelier, and here they do so steadily. Of 999 five-line route bulletins on that link:
+
+| Copies of each | 9 | 18 | 27 | 36 | 45 | 72 |
+|-|-|-|-|-|-|-|
+| Confirmed | 995 | 969 | 889 | 821 | 876 | 933 |
+
+On the default link, all 999 were confirmed at each of those counts.
+
+### For the owner
+**A plain bulletin that quotes a confirmed seal is hidden, even on a clean link.**
+
+    { echo 'STEER 042' | icerx send --number 41
+      echo 'CANCEL #041-2726168342, HOLD POSITION' | icerx send; } | icerx receive | icerx combine
+
+This prints only `confirmed 041` and `STEER 042`, and exits with 0. So the crew gets the canceled order,
+and no sign of the cancellation. It follows the rule for leaving copies out, as the first gap in the
+review below does, but it takes no fade and happens every time. `send --number` refuses such text, so
+it can only be sent plain. Printing any copy that has text beyond its confirmed bulletins would close
+both gaps.
+
+### What else was tried
+- One dropped bit, all through the first third of eight styles of text and table. Each left a mark.
+  5,000 bulletins in each of four tabular styles, over four links: no line was wrong unless it had a
+  mark, or followed a line that ended with one.
+- bulletins.txt's signal cut short, and joined late, at every bit. No part of a bulletin passed for a
+  whole one. A damaged log, cut at every byte from either end, confirmed nothing wrong.
+- About 13,000 logs built from a known answer, with a damaged or missing seal, or two copies with one
+  fault each. All were confirmed, except 77 that had one short copy with one seal, such as the text
+  `#117` under the seal for 117. Those were printed as unconfirmed copies.
+- 300 bulletins that share three numbers, which all came out in the right order, and 300 corrections
+  that reuse a number and change just the time, where both versions were always confirmed.
+- Time on very bad links, with 999 route bulletins, 200 of 50 lines, one of 10,000 lines, grids, and one
+  line repeated 3,000 times, each sent nine times. The slowest `combine` took 2.2 s. Most of the very
+  long ones stayed unconfirmed, as README.md warns.
+- The edges of every option, Unicode blank lines, a file reached through a link, closed input and
+  output, and `link` appending to its own input.
+
 ## 2027-01-07, of bbc011f
 No bug was found. Two gaps could hurt a crew, and are for the owner to decide.
 
