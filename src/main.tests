@@ -330,6 +330,125 @@ test "combine keeps a copy that bears a seal which isn't confirmed" with scenari
   expect_combined(heard, entries, exit_code: 1)
 }
 
+test "combine prints a plain bulletin that quotes a confirmed seal" with scenarios {
+  heard = """
+    #041-2726168342
+    STEER 042
+    #041-2726168342
+
+    CANCEL #041-2726168342, HOLD POSITION
+    """
+  entries = """
+    confirmed 041
+    STEER 042
+
+    unconfirmed copy
+    CANCEL #041-2726168342, HOLD POSITION
+    """
+  expect_combined(heard, entries, exit_code: 1)
+}
+
+test "combine prints an order that a fade joined to a confirmed bulletin" with scenarios {
+  heard = """
+    #041-1197857977
+    ICE ROUTE BULLETIN 41 FOR POLAR TERN
+    PROCEED TO 78-15.2N 015-30.5E, THEN STEER 042
+    [LEAD OPEN] FROM 78-40.0N 016-05.0E TO 79-02.5N 017-11.0E
+    AVOID PRESSURE RIDGE NEAR 78-55.7N 016-48.3E
+    #041-11978579[77______________DBMCFFHIEBJGC]
+    ICE ROUTE BULLETIN 42 FOR POLAR TERN
+    FAST IC[E] 9/10, THICKNESS 1.8 M, DRIFT 0.4 KT SW
+    HOLD[ A___79-10.0]N 018-00.0E UNTIL 0600 UTC
+    #[042_3668952073]
+    """
+  entries = """
+    confirmed 041
+    ICE ROUTE BULLETIN 41 FOR POLAR TERN
+    PROCEED TO 78-15.2N 015-30.5E, THEN STEER 042
+    LEAD OPEN FROM 78-40.0N 016-05.0E TO 79-02.5N 017-11.0E
+    AVOID PRESSURE RIDGE NEAR 78-55.7N 016-48.3E
+
+    unconfirmed copy
+    {heard}
+    """
+  expect_combined(heard, entries, exit_code: 1)
+}
+
+test "combine leaves a copy out if each of its stretches is in its seals or bulletins"
+    with scenarios {
+  heard = """
+    #041-2726168342
+    STEER 042
+    #041-2726168342
+
+    #042-1528004509
+    HOLD AT 79-10.0N 018-00.0E
+    UNTIL 0600 UTC
+    #042-1528004509
+
+    #041-2726168342
+    ST[]ER 0[DB______~10.0]N 018-00.0E
+    UNTIL [JFJJ] UTC
+    #042-1528004509
+
+    [~XQ] STEER 042 [_]
+    #041-2726168342
+
+    #042-1528004509[_HOLD] AT 79-1[__~]
+    """
+  entries = """
+    confirmed 041
+    STEER 042
+
+    confirmed 042
+    HOLD AT 79-10.0N 018-00.0E
+    UNTIL 0600 UTC
+    """
+  expect_combined(heard, entries, exit_code: 0)
+}
+
+test "combine keeps a copy whose stretch is broken up, or only in another bulletin" with scenarios {
+  heard = """
+    #041-2726168342
+    STEER 042
+    #041-2726168342
+
+    #042-1528004509
+    HOLD AT 79-10.0N 018-00.0E
+    UNTIL 0600 UTC
+    #042-1528004509
+
+    #042-1528004509
+    HOLD UNTIL 0600 UTC
+
+    #041-2726168342
+    STEER [0____~]
+    UNTIL 0600 UTC
+
+    #041-2726168342
+    STEER 042
+    [CANCEL]
+    """
+  entries = """
+    confirmed 041
+    STEER 042
+
+    confirmed 042
+    HOLD AT 79-10.0N 018-00.0E
+    UNTIL 0600 UTC
+
+    unconfirmed copy
+    #042-1528004509
+    HOLD UNTIL 0600 UTC
+
+    unconfirmed copy
+    #041-2726168342
+    STEER [0____~]
+    UNTIL 0600 UTC
+    """
+  expect_combined(heard, entries, exit_code: 1)
+}
+
 test "combine prints nothing for a character that receive never prints" with scenarios {
   with_tool(() => {
     expect run_command("combine", input: "#041-2726168342\nSTEER 042\n#041-2726168342\n\nstop\n\n")
