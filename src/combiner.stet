@@ -16,6 +16,17 @@ pub fn combine(printouts: [Printout]) -> Summary {
   // A Bulletin always matches its seal, and that seal was heard.
   claim every bulletin in result.confirmed { is_borne(bulletin.seal, printouts) }
 
+  // The crew can read all the unflagged text that was heard.
+  claim every printout in printouts {
+    if not result.leftover.has(printout.printed) and not printout.has_only_marks() {
+      every stretch in printout.unflagged_stretches() {
+        any bulletin in result.confirmed {
+          bulletin.text.contains(stretch) or bulletin.seal.printed.contains(stretch)
+        }
+      }
+    }
+  }
+
   // No copy is hidden from the crew while it bears a seal that isn't confirmed.
   claim every printout in printouts {
     result.leftover.has(printout.printed) or every sighting in printout.sightings {

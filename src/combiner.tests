@@ -69,3 +69,39 @@ test "sealed spaces are searched for only in a copy with no marks" {
   expect combined([flagged])
     == "not confirmed: 001\n\nunconfirmed copy\n{flagged.replace(" ", "")}\n"
 }
+
+// Stretches that a copy may have, and which of the two bulletins below have each one.
+table Said     | text: Str       | is_in_41: Bool | is_in_42: Bool {
+  whole_line   | "STEER 042"     | true           | false
+  part_of_line | "  AT 79-1 "    | false          | true
+  part_of_seal | "2726168"       | true           | false
+  shared       | "042"           | true           | true
+  new_order    | "CANCEL"        | false          | false
+  across_lines | "0N UNTIL"      | false          | false
+  less_a_word  | "HOLD 79-10.0N" | false          | false
+  more_spaces  | "STEER  042"    | false          | false
+}
+
+table Cut  | text: Str {
+  unseen   | "[]"
+  flagged  | "[GO_~]"
+  line_end | "\n"
+  unclosed | "[GO\n"
+}
+
+test "a copy is left out just if the bulletins whose seals it bears have all its unflagged text" (
+  parts: List<(Said, Cut)>,
+) {
+  (first, second) = ("STEER 042\n", "HOLD AT 79-10.0N\nUNTIL 0600 UTC\n")
+  (bears_41, bears_42) = each((true, false), (false, true), (true, true))
+  var heard = parts.map(((said, cut)) => "{said.text}{cut.text}").join("")
+  if bears_41 { heard.add(sealed(41, first).first_bytes(16)) }
+  if bears_42 { heard.add(sealed(42, second).first_bytes(16)) }
+
+  var expected = "confirmed 041\n{first}\nconfirmed 042\n{second}\n"
+  if not parts.all(((said, _)) => (bears_41 and said.is_in_41) or (bears_42 and said.is_in_42)) {
+    expected.add("unconfirmed copy\n{heard.replace(" \n", "\n")}\n")
+  }
+
+  expect combined([sealed(41, first), heard, sealed(42, second)]) == expected
+}

@@ -136,6 +136,20 @@ fn flags_of(printed: [u8]) -> List<Flag> {
   flags
 }
 
+// What's left when it's cut at each bracketed part and each line end, less the spaces at the cuts.
+pub fn Printout.unflagged_stretches(self) -> List<[u8]> {
+  var stretches = List<[u8]>()
+  for line in @printed.split('\n') {
+    for index, part in line.split('[').list() {
+      outside = if index == 0 { part } else { part.cut(']').1 else continue }
+      stretch = outside.trim()
+      if not stretch.is_empty() { stretches.push(stretch) }
+    }
+  }
+
+  stretches
+}
+
 pub fn Printout.has_only_marks(self) -> Bool {
   @printed.all(byte => is_mark(byte) or byte is ' ' | '\n')
 }

@@ -50,3 +50,16 @@ test seals_in {
   "A#041-27261683429#042-3414020381" => "#041-2726168342 #042-3414020381"
   "#041-27[_]26168342"               => ""
 }
+
+fn stretches_in(text: Str) -> Text {
+  read(text)[0].unflagged_stretches().map(stretch => stretch.utf8_lossy()).join("|")
+}
+
+test stretches_in {
+  " HOLD  AT \n78N"     => "HOLD  AT|78N"
+  "ST[]ER 0[DB_] [~] N" => "ST|ER 0|N"
+  "A[B[C]D"             => "A|D"
+  "A[OPEN\nB"           => "A|B"
+  "A]B_C"               => "A]B_C"
+  "[~_] []"             => ""
+}
