@@ -36,6 +36,8 @@
 14. A log gives the same entries and exit code with either kind of line end.
 15. No space is taken for padding if a character or a mark follows it on its line, other than more
     spaces.
+16. `combine` hides no unflagged text. Each stretch is in a copy that it prints, or in a confirmed
+    bulletin or its seal.
 
 ## Other rules
 - A doubtful shift still takes effect.
@@ -69,7 +71,8 @@
 - Anything shaped like a seal counts as one, even in the middle of a line, with more digits after
   it, or with a number or a check that `send` never makes, such as 000.
 - A seal is wholly outside brackets if each of its characters is. A `[` that isn't closed lasts to
-  the end of its line.
+  the end of its line. A `]` that closes nothing is part of its stretch, so a copy that has one and
+  bears a seal is printed.
 - `combine` confirms only text that `send` could have sealed: one or more whole lines, with no blank
   line, mark or seal.
 - `combine` uses a copy with damaged seals, or none, if its text is like the others'. It doesn't

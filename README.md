@@ -53,10 +53,15 @@ after it:
 |-|-|
 | `confirmed 041`, and the text | Each confirmed bulletin, once, by number. |
 | `not confirmed: 042 043` | The other numbers, from the lowest to the highest whose seal was confirmed or heard unflagged. |
-| `unconfirmed copy`, and a copy as it came | Each copy that has a seal which isn't confirmed, or has text and no seal. It may just be a spare copy whose seals were damaged. |
+| `unconfirmed copy`, and a copy as it came | Each copy that has a seal which isn't confirmed, or text and no seal, or unflagged text that its confirmed bulletins lack. It may just be a spare copy, with damaged seals or an unmarked error. |
 
 It exits with 0 if it confirmed something and printed no other entry, and otherwise with 1. For a
 log that it refuses, it prints nothing and exits with 2.
+
+A copy whose seals are all confirmed is cut into stretches at its line ends and its bracketed parts,
+even `[]`, and those parts are taken out. It's left out only if each stretch, less the spaces at its
+ends, appears unbroken in one of those seals, or in a line of their bulletins. **So flagged text can
+still go unshown,** even a whole order such as `[CANCEL]`. The order of the stretches isn't compared.
 
 If no copy is right as it stands, it lines the copies up place by place, and tries the likeliest
 texts that they could spell, reading each character in either shift. It never fills in a character
@@ -159,9 +164,9 @@ For whatever copies of bulletins `combine` has read:
   call, and it's proved that nothing skips the check.
 - That seal stands in one of the copies, once its brackets are ignored.
 - A copy is left out only if every seal that was found in it is confirmed. One in which none was
-  found is left out only if it has nothing but marks and white space. **That doesn't mean that all
-  the text that was heard is printed.** If a fade joins a confirmed bulletin to one whose seals are
-  both damaged, the whole copy is left out, and `combine` may even exit with 0.
+  found is left out only if it has nothing but marks and white space.
+- If any other copy is left out, each unflagged stretch that was found in it appears unbroken in a
+  confirmed bulletin or its seal.
 - When copies are pieced together, the only characters on offer for a place are those that a copy
   has there, in one shift or the other.
 
@@ -180,7 +185,9 @@ are only tested:
 - The page's line ends, the sender's shifts, the link and the size of the state.
 - The sender's seals and repeats, and that a sealed bulletin that crosses a clean link is confirmed.
 - That `combine` takes the padding off every line, splits the log into lines and copies, finds every
-  seal, and prints just what it confirmed and kept.
+  seal and every unflagged stretch, and prints just what it confirmed and kept.
+- That a copy is compared only with the bulletins whose seals it bears, and is left out if they have
+  all its stretches.
 - That no character is made up. That needs `combine` to line each character up at its own place, and
   to take only what's on offer there.
 - Finding the spaces that were sealed at a line's end, and that padding otherwise changes no entry.

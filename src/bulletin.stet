@@ -14,6 +14,11 @@ pub fn Bulletin.confirm(seal: Seal, text: [u8]) -> Bulletin? {
   if seal.matches(text) and is_sendable(text) { Bulletin { seal, text } } else { none }
 }
 
+// Whether that stretch of a line stands unbroken in the text or the seal.
+pub fn Bulletin.shows(self, stretch: [u8]) -> Bool {
+  @seal.printed.contains(stretch) or @text.contains(stretch)
+}
+
 // Whether it's whole lines that the sender would seal as one bulletin.
 fn is_sendable(text: [u8]) -> Bool {
   lines = text.strip_suffix("\n") else return false

@@ -41,13 +41,13 @@ pub fn combine(printouts: [Printout]) -> Summary {
     }
   }
 
-  confirmed = confirm(printouts)
-  seals = Set.of(confirmed.map(bulletin => bulletin.seal))
+  confirmed = confirm(printouts).sorted_by(bulletin => bulletin.seal.number())
+  by_seal = grouped(confirmed)
   Summary {
-    confirmed: confirmed.sorted_by(bulletin => bulletin.seal.number()),
+    confirmed,
     missing: missing_numbers(confirmed, printouts),
     leftover: printouts
-      .filter(printout => not is_settled(printout, seals))
+      .filter(printout => not is_settled(printout, by_seal))
       .map(printout => printout.printed),
   }
 }
@@ -126,10 +126,71 @@ fn missing_numbers(confirmed: [Bulletin], printouts: [Printout]) -> List<Int> {
     .filter(number => not numbers.has(number))
 }
 
-// Whether a copy has nothing to add to the bulletins with those seals.
-fn is_settled(printout: Printout, confirmed: Set<Seal>) -> Bool {
+// Whether a copy has nothing to add to the confirmed bulletins whose seals it bears.
+fn is_settled(printout: Printout, confirmed: Map<Seal, List<Bulletin>>) -> Bool {
+  claim if result {
+    every sighting in printout.sightings { confirmed.has(sighting.seal) }
+  }
+
+  claim if result and printout.sightings.is_empty() { printout.has_only_marks() }
+  claim if result and not printout.has_only_marks() {
+    every stretch in printout.unflagged_stretches() {
+      any bulletin: Bulletin { is_among(bulletin, confirmed) and bulletin.shows(stretch) }
+    }
+  }
+
   if printout.sightings.is_empty() { return printout.has_only_marks() }
-  printout.sightings.all(sighting => confirmed.has(sighting.seal))
+  if not printout.sightings.all(sighting => confirmed.has(sighting.seal)) { return false }
+  are_all_shown(printout.unflagged_stretches(), bulletins_of(printout, confirmed))
+}
+
+spec fn is_among(bulletin: Bulletin, by_seal: Map<Seal, List<Bulletin>>) -> Bool {
+  any _, bulletins in by_seal { bulletins.has(bulletin) }
+}
+
+fn grouped(bulletins: [Bulletin]) -> Map<Seal, List<Bulletin>> {
+  claim every seal, _ in result {
+    any bulletin in bulletins { bulletin.seal == seal }
+  }
+
+  claim every bulletin: Bulletin {
+    if is_among(bulletin, result) { bulletins.has(bulletin) }
+  }
+
+  var by_seal = Map<Seal, List<Bulletin>>()
+  for bulletin in bulletins { by_seal.get_or_insert(bulletin.seal, []).push(bulletin) }
+  by_seal
+}
+
+fn bulletins_of(printout: Printout, confirmed: Map<Seal, List<Bulletin>>) -> List<Bulletin> {
+  claim every bulletin in result { is_among(bulletin, confirmed) }
+
+  seals = Set.of(printout.sightings.map(sighting => sighting.seal))
+  seals.keys().flat_map(seal => confirmed.get(seal) else [])
+}
+
+// A copy's stretches are mostly in order, so each is looked for first where the last one ended.
+// Otherwise the time would grow with the square of a long copy's size.
+fn are_all_shown(stretches: [[u8]], bulletins: [Bulletin]) -> Bool {
+  require not bulletins.is_empty()
+  claim result == every stretch in stretches {
+    any bulletin in bulletins { bulletin.shows(stretch) }
+  }
+
+  var latest: Size = 0, from: Size = 0
+  for stretch in stretches {
+    if bulletins[latest].text[from..].find_bytes(stretch) is some(at) {
+      from += at + stretch.size
+      continue
+    }
+
+    latest = bulletins[latest..].find_where(one => one.shows(stretch)).map(ahead => latest + ahead)
+      else bulletins.find_where(one => one.shows(stretch))
+      else return false
+    from = 0
+  }
+
+  true
 }
 
 pub fn Summary.is_complete(self) -> Bool {

@@ -240,8 +240,18 @@ test "combine goes by the seal, and not by the majority" with scenarios {
   entries = """
     confirmed 007
     HOLD UNTIL 0000 UTC
+
+    unconfirmed copy
+    #007-1982646742
+    HOLD UNTIL 000 UTC
+    #007-1982646742
+
+    unconfirmed copy
+    #007-1982646742
+    HOLD UNTIL 000 UTC
+    #007-1982646742
     """
-  expect_combined(heard, entries, exit_code: 0)
+  expect_combined(heard, entries, exit_code: 1)
 }
 
 test "combine prints what's confirmed, then what isn't, then the other copies" with scenarios {
