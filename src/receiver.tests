@@ -438,6 +438,26 @@ test "words that are read with the copies swapped don't pass for text" {
   expect is_honest(received_with_slip(text, 522, 10), text)
 }
 
+const latitudes = """
+  ICE EDGE LATITUDES
+  78110 78140 78120 78160 78130
+  78170 78150 78190 78120 78180
+  78140 78110 78160 78130 78170
+  78150 78180 78120 78190 78140
+  """
+
+test "five-figure groups are read again after a dropped bit, or a late start" {
+  printed = each(received_with_slip(latitudes, 800, 1), received(signal_of(latitudes)[805..]))
+  expect printed.contains("~") and is_honest(printed, latitudes)
+  expect printed.ends_with("\n{latitudes.lines()[2..].join("\n")}\n\n")
+}
+
+test "one conflict in five-figure groups moves nothing" {
+  var words = sender.stagger(symbols_of(latitudes))
+  words[174] = Symbol.c.word
+  expect received(bits_of(words)) == latitudes.replace("78150 78190", "78150 [7?190]") + "\n\n"
+}
+
 const vocabulary = """
   AVOID BERG CONVOY DRIFT EAST FLOE FOLLOW GROWLERS HOLD ICE JUNCTION KEEP LEAD MAX NORTH OPEN
   PRESSURE QUICKLY RIDGE SOUTH SPEED THICKNESS UNTIL VISIBILITY WEST ZONE N NE SW 78-15.2N 0.4
