@@ -458,6 +458,69 @@ test "one conflict in five-figure groups moves nothing" {
   expect received(bits_of(words)) == latitudes.replace("78150 78190", "78150 [7?190]") + "\n\n"
 }
 
+type Digit = Int where 0 <= it <= 9
+type Place = Int where 0 <= it < 5
+type Step = Int where 1 <= it <= 9
+type Width = Int where 1 <= it <= 12
+
+// Twelve groups of five, each of which differs from the one before it in one figure.
+data Table { first: [Digit; 5], point: Place?, changing: Place, steps: [Step; 12], width: Width }
+
+// With its two shifts and the space or line end after it, each group takes seven symbols.
+fn Table.text(self) -> Text {
+  var digits = copy @first, text = ""
+  for index, step in @steps {
+    for place, digit in digits {
+      text.add(if place == @point and place != @changing { "." } else { "{digit}" })
+    }
+
+    text.push(if (index + 1) % @width == 0 or index + 1 == @steps.size { '\n' } else { ' ' })
+    digits[@changing] = (digits[@changing] + step) % 10
+  }
+
+  text
+}
+
+// Whether the text is printed as sent, from the fifth group that begins at that bit or later.
+fn is_recovered(printed: Str, text: Str, bit: Int) -> Bool {
+  first_whole = (bit - 20 * (first_text_symbol + 2)).ceil_div(140)
+  printed.ends_with("{text[6 * (first_whole + 4)..]}\n")
+}
+
+test "after a slip in any table, it leaves a mark and recovers by the fifth group" (table: Table) {
+  text = table.text()
+  bits = signal_of(text)
+  for size in -19..20 {
+    if size == 0 { continue }
+    for at in 460 + size..760 by 23 {
+      printed = received(bits[..at] + bits[at + size..])
+      expect printed.contains("[") and is_recovered(printed, text, at + max(size, 0))
+    }
+  }
+}
+
+test "after a late start in any table, it recovers by the fifth group" (table: Table) {
+  text = table.text()
+  bits = signal_of(text)
+  for skipped in 300..760 by 5 {
+    printed = received(bits[skipped..])
+    expect printed.starts_with("[~") and is_recovered(printed, text, skipped)
+  }
+}
+
+test "where text repeats exactly, conflicts with no slip don't make it guess at a swap" {
+  text = each("78110 ", "042.6\n", "000000").repeat(8)
+  clean = sender.stagger(symbols_of(text))
+  for one in 40..54 {
+    // A sure symbol comes between the two conflicts.
+    for other in one + 13..110 {
+      var words = copy clean
+      for slot in [one, other] { words[slot] = Symbol.z.word }
+      expect not received(bits_of(words)).contains("~")
+    }
+  }
+}
+
 const vocabulary = """
   AVOID BERG CONVOY DRIFT EAST FLOE FOLLOW GROWLERS HOLD ICE JUNCTION KEEP LEAD MAX NORTH OPEN
   PRESSURE QUICKLY RIDGE SOUTH SPEED THICKNESS UNTIL VISIBILITY WEST ZONE N NE SW 78-15.2N 0.4
