@@ -22,7 +22,7 @@
 4. Every loss and every conflict might have been a shift, and so might a doubtful symbol. After one,
    text is flagged until a shift arrives that isn't itself in doubt.
 5. A clean signal prints just what was sent, whichever bit it starts on.
-6. After a slip, the receiver finds the alignment again by itself.
+6. After a slip, the receiver finds the alignment again by itself, in tables as in prose.
 7. Decoding takes a few dozen bytes of state, however long the signal is. `combine` has no such
    limit.
 8. One word of static never makes part of a bulletin look like a whole one.
@@ -45,8 +45,11 @@
   ordinary text.
 - The receiver aligns on three agreeing pairs of copies, and prints from the third. So a slip or a
   late start costs a few characters.
-- It takes two conflicts to make it swap first and second copies. Losses never do. It keeps its
-  word boundaries while two of the last five words are valid.
+- It takes two conflicts to make it swap first and second copies. Losses never do. If a sure
+  character comes between them, all four of their words must agree with their swapped partners, and
+  no swapped pair may fail meanwhile. The text then resumes at the second `?`, so up to two
+  characters are printed on both sides of the `~`.
+- It keeps its word boundaries while two of the last five words are valid.
 - It doubts a symbol, even if its copies agree, when a slip shows: other word boundaries have four
   or five valid words in the last five, and two more than its own, or else the next pair conflicts
   while the swapped pair agrees.

@@ -138,10 +138,11 @@ For every bit that the receiver hears, in any state:
 - A sign-off takes two valid end words. In a number, or the word after one, its copies also differ
   by at most one bit. A start takes two copies, or one right after a shift to figures and a shift to
   letters, which is how a calling signal ends.
-- Until a sign-off, it keeps its alignment unless two characters have been lost or in conflict since
-  the last sure one. Even then, it swaps the copies only after two conflicts, moves the word
-  boundaries only if four of the last five words are invalid, and gives up only after 32 losses or
-  conflicts. A character with one valid copy is never counted as either.
+- Until a sign-off, it leaves its alignment in only three ways. A *miss* is a loss or a conflict
+  since the last sure character, so a character with one valid copy is never one.
+  - It swaps the copies only after two conflicts.
+  - It moves the word boundaries only after two misses, if four of the last five words are invalid.
+  - It gives up only after 32 misses.
 - Decoding never allocates memory or crashes.
 
 When what was decoded is laid out on the page:

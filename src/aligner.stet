@@ -8,6 +8,7 @@ must not panic
 
 import ./code
 import ./delay_line { DelayLine, Evidence, Reading }
+import ./swap_watch { SwapWatch }
 
 pub const period = 2 * code.word_bits
 
@@ -44,6 +45,8 @@ pub type Aligner {
   pub readonly misses: Misses = 0,
   // The conflicts among those.
   pub readonly conflicts: Misses = 0,
+  // This keeps track of conflicts that have sure readings between them.
+  pub readonly swap_watch: SwapWatch = SwapWatch.new(),
 }
 
 pub fn Aligner.new() -> Aligner { Aligner {} }
@@ -55,7 +58,8 @@ pub fn Aligner.step(edit self, evidence: Evidence, line: DelayLine) -> Event {
 
   // Whatever the other alignments show, it stays with one that has missed less than twice.
   claim if old @countdown is some(left) and left > 1 and old @misses < 2 {
-    result is :nothing and @countdown == left - 1 and @misses == old @misses
+    (result is :nothing and @countdown == left - 1 and @misses == old @misses)
+      or (result is :slipped and left == 11 and (old @swap_watch).conflicts() >= 2)
   }
 
   is_convincing = @extend_streak(evidence) == streak_needed and evidence is :for_it
@@ -65,7 +69,9 @@ pub fn Aligner.step(edit self, evidence: Evidence, line: DelayLine) -> Event {
     return :pair_ready
   }
 
-  if is_convincing and @is_failing(u8(period + 1 - left), line) { return @align(:slipped) }
+  bits_ago = u8(period + 1 - left)
+  if is_convincing and @is_failing(bits_ago, line) { return @align(:slipped) }
+  if bits_ago == code.word_bits and @swap_watch.weigh(evidence) { return @align(:slipped) }
   if @misses == misses_to_give_up {
     @countdown = none
     return :gave_up
@@ -105,6 +111,7 @@ fn Aligner.extend_streak(edit self, evidence: Evidence) -> u64 {
 fn Aligner.align(edit self, event: Event) -> Event {
   @countdown = period
   @forget_misses()
+  @swap_watch = SwapWatch.new()
   event
 }
 
@@ -121,7 +128,10 @@ pub fn Aligner.note(edit self, reading: Reading) {
     :conflict | :lost => @misses = min(@misses + 1, misses_to_give_up)
   }
 
-  if reading is :conflict { @conflicts = min(@conflicts + 1, misses_to_give_up) }
+  if reading is :conflict {
+    @conflicts = min(@conflicts + 1, misses_to_give_up)
+    @swap_watch.note_conflict()
+  }
 }
 
 fn Aligner.forget_misses(edit self) {

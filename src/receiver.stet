@@ -33,7 +33,9 @@ pub fn Receiver.hear(edit self, bit: Bool) -> Stroke {
   claim (old self).is_due() or result is :nothing | :flagged('~') | :cut
 
   // Until it misses twice, or hears a sign-off, an aligned receiver reads a pair every 20 bits.
-  claim if old @aligner.countdown is not none and old @aligner.misses < 2 {
+  claim if old @aligner.countdown is not none
+      and old @aligner.misses < 2
+      and (old self).suspect_conflicts() < 2 {
     @is_in_step_with(old self) or result is :end
   }
 
@@ -42,9 +44,9 @@ pub fn Receiver.hear(edit self, bit: Bool) -> Stroke {
   claim if old @aligner.countdown is some(left) and not @is_in_step_with(old self) {
     match result {
       :flagged('~') => if left == 11 {
-        old @aligner.conflicts >= 2
+        old @aligner.conflicts >= 2 or (old self).suspect_conflicts() >= 2
       } else {
-        @line.valid_words((21 - left) % 10) <= 1
+        old @aligner.misses >= 2 and @line.valid_words((21 - left) % 10) <= 1
       }
       :cut => old @aligner.misses == 32
       :end => true
@@ -54,8 +56,10 @@ pub fn Receiver.hear(edit self, bit: Bool) -> Stroke {
 
   claim if (old self).is_due() and @copies_disagree() {
     @aligner.conflicts <= old @aligner.conflicts + 1
+      and @suspect_conflicts() <= (old self).suspect_conflicts() + 1
   } else {
     @aligner.conflicts <= old @aligner.conflicts
+      and @suspect_conflicts() <= (old self).suspect_conflicts()
   }
 
   // Only a loss or a conflict is a miss, and a sure character starts the count again.
@@ -199,6 +203,9 @@ spec fn Receiver.is_in_step_with(self, before: Receiver) -> Bool {
   before.aligner.countdown is some(left)
     and @aligner.countdown == (if left == 1 { 20 } else { left - 1 })
 }
+
+// The conflicts that still point to swapped copies, even after a sure character.
+spec fn Receiver.suspect_conflicts(self) -> Int { @aligner.swap_watch.conflicts() }
 
 // What the merge made of the copies, in the call that started from `before`.
 spec fn Receiver.reading(self, before: Receiver) -> Reading {
