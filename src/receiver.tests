@@ -458,6 +458,11 @@ test "one conflict in five-figure groups moves nothing" {
   expect received(bits_of(words)) == latitudes.replace("78150 78190", "78150 [7?190]") + "\n\n"
 }
 
+test "groups that are mostly nines are read again after four repeated bits" {
+  text = "99699 99499 99799 99599 99199\n99699 99499 99699 99799 99399\n"
+  expect received_with_slip(text, 408, -4).ends_with("\n{text.lines()[1]}\n\n")
+}
+
 type Digit = Int where 0 <= it <= 9
 type Place = Int where 0 <= it < 5
 type Step = Int where 1 <= it <= 9
