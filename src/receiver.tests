@@ -492,24 +492,65 @@ fn is_recovered(printed: Str, text: Str, bit: Int) -> Bool {
   printed.ends_with("{text[6 * (first_whole + 4)..]}\n")
 }
 
-test "after a slip in any table, it leaves a mark and recovers by the fifth group" (table: Table) {
+fn expect_recovery_from_slips(table: Table) {
   text = table.text()
   bits = signal_of(text)
   for size in -19..20 {
     if size == 0 { continue }
-    for at in 460 + size..760 by 23 {
+    for at in 400 + size..540 + size by 8 {
       printed = received(bits[..at] + bits[at + size..])
       expect printed.contains("[") and is_recovered(printed, text, at + max(size, 0))
     }
   }
 }
 
-test "after a late start in any table, it recovers by the fifth group" (table: Table) {
+fn expect_recovery_from_late_starts(table: Table) {
   text = table.text()
   bits = signal_of(text)
   for skipped in 300..760 by 5 {
     printed = received(bits[skipped..])
     expect printed.starts_with("[~") and is_recovered(printed, text, skipped)
+  }
+}
+
+test "after a slip in any table, it leaves a mark and recovers by the fifth group" (table: Table) {
+  expect_recovery_from_slips(table)
+}
+
+test "after a late start in any table, it recovers by the fifth group" (table: Table) {
+  expect_recovery_from_late_starts(table)
+}
+
+test "it recovers as quickly in every table that's mostly one figure" {
+  table = Table {
+    first: [each(0..10); 5],
+    point: none,
+    changing: each(0..5),
+    steps: [8, 3, 8, 6, 5, 8, 2, 1, 6, 2, 1, 2],
+    width: each(1, 5),
+  }
+
+  expect_recovery_from_slips(table)
+  expect_recovery_from_late_starts(table)
+}
+
+test "after a slip among long runs of any character, it recovers by the fourth run" {
+  run = "{Char(u8(each(0..26) + 'A'))}".repeat(each(6, 11)) + "\n"
+  bits = signal_of(run.repeat(7))
+  for size in -19..20 {
+    for at in 320..420 by 11 {
+      expect received(bits[..at] + bits[at + size..]).ends_with("\n{run.repeat(4)}\n")
+    }
+  }
+}
+
+test "one brief fade in a run of one character doesn't move the word boundaries" {
+  clean = signal_of("{Char(u8(each(0..26) + 'A'))}".repeat(24))
+  for at in 560..580 {
+    // It leaves a valid word at other boundaries, where the run may be valid too.
+    for impostor in Symbol.all {
+      expect not received(clean[..at] + bits_of([impostor.word]) + clean[at + 10..]).contains("~")
+    }
   }
 }
 
