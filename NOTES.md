@@ -49,7 +49,8 @@
   character comes between them, all four of their words must agree with their swapped partners, and
   no swapped pair may fail meanwhile. The text then resumes at the second `?`, so up to two
   characters are printed on both sides of the `~`.
-- It keeps its word boundaries while two of the last five words are valid.
+- It keeps its word boundaries while two of the last five words are valid. That rises to four after
+  a loss or a conflict, if other boundaries have five valid words, and seven agreeing pairs.
 - It doubts a symbol, even if its copies agree, when a slip shows: other word boundaries have four
   or five valid words in the last five, and two more than its own, or else the next pair conflicts
   while the swapped pair agrees.

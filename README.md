@@ -119,6 +119,20 @@ figures, spaces, line ends and both shifts, wherever they stand. It's also flagg
 four words around the valid copy were spoiled. Even two copies that agree are flagged if the latest
 words make better sense at another alignment.
 
+## Slips in tables
+In prose, a slip or a late start costs a few characters. But a group of five figures or letters takes
+seven symbols, with its space and shifts, so in a table whose groups are nearly alike, such as
+`78110 78140` or a column of `042.6` and `042.9`, most copies still agree when the first and the
+second are swapped. If each group differs from the one before, and the rest of the signal is clean,
+everything from the fifth whole group on prints as sent, unmarked.
+
+**Where groups repeat exactly, the signal can't say which copy is which,** and the receiver doesn't
+guess. It stays as it is, and prints what the copies agree on, which is the same either way. If it
+has them swapped, the next two characters that differ from the group before each print as `?`,
+however much later they come, since one alone could be static. Then it prints `~` and recovers, so a
+group may be missing there. Likewise, after a slip in an unbroken run of one character, the run can
+print as another character, flagged, until just after it ends.
+
 ## What's proved
 Here a *loss* is a symbol with no valid copy, a *conflict* is one whose two valid copies disagree, and
 a *lone copy* is the only valid one of the two. A symbol is *sure* if it was read with no doubt.
@@ -141,7 +155,8 @@ For every bit that the receiver hears, in any state:
 - Until a sign-off, it leaves its alignment in only three ways. A *miss* is a loss or a conflict
   since the last sure character, so a character with one valid copy is never one.
   - It swaps the copies only after two conflicts.
-  - It moves the word boundaries only after two misses, if four of the last five words are invalid.
+  - It moves the word boundaries only after two misses, if four of the last five words are invalid,
+    or after one, if two are invalid and all five are valid at the new boundaries.
   - It gives up only after 32 misses.
 - Decoding never allocates memory or crashes.
 

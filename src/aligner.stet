@@ -14,7 +14,10 @@ pub const period = 2 * code.word_bits
 
 // This many agreeing pairs, with nothing against them in between, make an alignment convincing.
 const streak_needed = 3
-const streak_bits = 2
+
+// With four more in a row, it's compelling. A lone copy takes those four away again.
+const compelling_streak = 7
+const streak_bits = 3
 
 // Some text agrees with itself at a wrong alignment, so one stray miss mustn't be enough to move.
 const misses_to_move = 2
@@ -24,6 +27,9 @@ const misses_to_give_up = 32
 // wouldn't do, since a receiver that's out of step finds a word in four valid in the calling
 // signal.
 const valid_words_to_stay = 2
+
+// Against a compelling alignment, it takes this many.
+const valid_words_to_resist = 4
 
 type Streaks = u64 where it < 1 << (streak_bits * period)
 type Countdown = u8 where 1 <= it <= period
@@ -56,13 +62,15 @@ pub fn Aligner.step(edit self, evidence: Evidence, line: DelayLine) -> Event {
   claim (result is :pair_ready) == (old @countdown == 1)
   claim if result is :pair_ready | :found | :slipped { @countdown == period }
 
-  // Whatever the other alignments show, it stays with one that has missed less than twice.
+  // It leaves an alignment that has missed less than twice only for one that's plainly better.
   claim if old @countdown is some(left) and left > 1 and old @misses < 2 {
     (result is :nothing and @countdown == left - 1 and @misses == old @misses)
       or (result is :slipped and left == 11 and (old @swap_watch).conflicts() >= 2)
+      or (result is :slipped and old @misses == 1 and is_outdone(line, (21 - left) % 10))
   }
 
-  is_convincing = @extend_streak(evidence) == streak_needed and evidence is :for_it
+  streak = @extend_streak(evidence)
+  is_convincing = streak >= streak_needed and evidence is :for_it
   left = @countdown else return if is_convincing { @align(:found) } else { :nothing }
   if left == 1 {
     @countdown = period
@@ -70,7 +78,7 @@ pub fn Aligner.step(edit self, evidence: Evidence, line: DelayLine) -> Event {
   }
 
   bits_ago = u8(period + 1 - left)
-  if is_convincing and @is_failing(bits_ago, line) { return @align(:slipped) }
+  if is_convincing and @is_failing(bits_ago, streak, line) { return @align(:slipped) }
   if bits_ago == code.word_bits and @swap_watch.weigh(evidence) { return @align(:slipped) }
   if @misses == misses_to_give_up {
     @countdown = none
@@ -82,24 +90,36 @@ pub fn Aligner.step(edit self, evidence: Evidence, line: DelayLine) -> Event {
 }
 
 // Whether there's reason to leave this alignment, whose last pair was ready that many bits ago, for
-// the one that this bit tests.
-fn Aligner.is_failing(self, bits_ago: Countdown, line: DelayLine) -> Bool {
-  if @misses < misses_to_move { return false }
+// the one that this bit tests, which has that streak.
+fn Aligner.is_failing(self, bits_ago: Countdown, streak: u64, line: DelayLine) -> Bool {
+  if @misses == 0 { return false }
 
   // Text that repeats seven symbols later also agrees with the copies swapped. A loss says nothing
   // for that, since it would leave the same words invalid. A real swap brings conflicts.
-  if bits_ago == code.word_bits { return @conflicts >= misses_to_move }
+  if bits_ago == code.word_bits {
+    return @misses >= misses_to_move and @conflicts >= misses_to_move
+  }
 
   // A run of one character can also agree with itself when it's read out of step.
-  line.valid_words(bits_ago % code.word_bits) < valid_words_to_stay
+  valid_words = line.valid_words(bits_ago % code.word_bits)
+  if @misses >= misses_to_move and valid_words < valid_words_to_stay { return true }
+
+  // So among such runs, wrong boundaries may fail only briefly, where one run gives way to the
+  // next.
+  streak == compelling_streak and valid_words < valid_words_to_resist and line.valid_words(0) == 5
+}
+
+// Whether the last five words are all valid, but two aren't at boundaries that many bits earlier.
+pub spec fn is_outdone(line: DelayLine, offset: Int) -> Bool {
+  0 <= offset < 10 and line.valid_words(offset) <= 3 and line.valid_words(0) == 5
 }
 
 // Returns the new streak of the alignment that this bit tests.
 fn Aligner.extend_streak(edit self, evidence: Evidence) -> u64 {
   top = streak_bits * (period - 1)
   streak: u64 = match evidence {
-    :for_it => min((@streaks >> top) + 1, streak_needed)
-    :neutral => @streaks >> top
+    :for_it => min((@streaks >> top) + 1, compelling_streak)
+    :neutral => min(@streaks >> top, streak_needed)
     :against => 0
   }
 

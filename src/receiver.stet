@@ -2,7 +2,7 @@
 
 must not panic
 
-import ./aligner { Aligner }
+import ./aligner { Aligner, is_outdone }
 import ./code { Symbol }
 import ./delay_line { DelayLine, Reading }
 import ./teleprinter { Stroke, Teleprinter, gap_mark }
@@ -32,21 +32,24 @@ pub fn Receiver.hear(edit self, bit: Bool) -> Stroke {
   claim every age in 1..120 { @line.bit(age) == (old @line).bit(age - 1) }
   claim (old self).is_due() or result is :nothing | :flagged('~') | :cut
 
-  // Until it misses twice, or hears a sign-off, an aligned receiver reads a pair every 20 bits.
-  claim if old @aligner.countdown is not none
-      and old @aligner.misses < 2
-      and (old self).suspect_conflicts() < 2 {
-    @is_in_step_with(old self) or result is :end
+  // Until it misses twice, or hears a sign-off, an aligned receiver reads a pair every 20 bits,
+  // unless two conflicts point to a swap, or it has missed once and other boundaries are better.
+  claim if old @aligner.countdown is some(left) and old @aligner.misses < 2 {
+    @is_in_step_with(old self)
+      or result is :end
+      or (left == 11 and (old self).suspect_conflicts() >= 2)
+      or (old @aligner.misses == 1 and is_outdone(@line, (21 - left) % 10))
   }
 
-  // After that, it still takes signs of a slip to move it: two conflicts to swap the copies, or
-  // four invalid words in the last five to move the word boundaries. It gives up only at 32 misses.
+  // It always takes signs of a slip to move it: two conflicts to swap the copies, or invalid words
+  // to move the word boundaries. It gives up only at 32 misses.
   claim if old @aligner.countdown is some(left) and not @is_in_step_with(old self) {
     match result {
       :flagged('~') => if left == 11 {
         old @aligner.conflicts >= 2 or (old self).suspect_conflicts() >= 2
       } else {
-        old @aligner.misses >= 2 and @line.valid_words((21 - left) % 10) <= 1
+        (old @aligner.misses >= 2 and @line.valid_words((21 - left) % 10) <= 1)
+          or (old @aligner.misses >= 1 and is_outdone(@line, (21 - left) % 10))
       }
       :cut => old @aligner.misses == 32
       :end => true
