@@ -597,13 +597,59 @@ test "a bulletin that was sent with a space at a line's end is confirmed from a 
   })
 }
 
+const both_confirmed: Text = "confirmed 041\n{samples.replace("\n\n", "\n\nconfirmed 042\n")}\n"
+
 test "the pipeline in README.md confirms both sample bulletins" with scenarios {
   with_tool(() => {
     sent = run_command("send --number 41 --repeat 3", input: samples).stdout
     heard = run_command("receive", input: run_command("link", input: sent).stdout).stdout
-    expect run_command("combine", input: heard) == CommandResult {
-      stdout: "confirmed 041\n{samples.replace("\n\n", "\n\nconfirmed 042\n")}\n",
+    expect run_command("combine", input: heard) == CommandResult { stdout: both_confirmed }
+  })
+}
+
+// What's printed of nine repeats of the sample bulletins, over a link with long fades.
+fn faded_log(seed: Int) -> Text {
+  sent = run_command("send --number 41 --repeat 9", input: samples).stdout
+  heard = run_command("link --fade-length 150 --seed={seed}", input: sent).stdout
+  run_command("receive", input: heard).stdout
+}
+
+test "two logs that each confirm both bulletins still do when they're joined" with scenarios {
+  spares = """
+    unconfirmed copy
+    [_042-3668952073]
+    ICE ROUTE BULLETIN 42 FOR POLAR TERN
+    FAST IC[? _9/10,] THICKNE[_S] 1.8 M, DRIFT 0.4 KT SW
+    HOLD AT 79-10.0N 018-00.0E UNTIL 0600 UTC[]
+    [?#___:_______________?____________~]
+
+    unconfirmed copy
+    [___1___668952073]
+    ICE ROUTE BULLETIN 42 FOR POLAR TERN
+    FAST[ ICE?]9/10[, T____~NESS] 1.8 M, DRIFT 0.4 KT[ SW___I_H AT] 79-10.0N 018-00.0E UNTIL 0600 UTC[]
+    [__~42-3668952073]
+
+    unconfirmed copy
+    [~AST] ICE 9/10, THICKNESS 1.8 M, DRIFT 0.4 KT SW
+    HOLD AT 79-10.0N[ 0__]
+    [___0E UNTIL] 0600 UTC[]
+    [#______+________________~]
+
+    unconfirmed copy
+    [~DBMCFFHIEBJGC]
+    I[CE______ BULLETIN] 42[ F_____OLAR] TERN
+    FAST ICE 9/10, THICKNESS [1.8 M,_ 4_~6"] 0.4 KT SW
+    HOLD AT 79-10.0N[ 0_______E UNTIL] [0600__~+"3]
+    [__~42-3668952073]
+    """
+  with_tool(() => {
+    (first, second) = (faded_log(20), faded_log(21))
+    for heard in [first, second, second + first] {
+      expect run_command("combine", input: heard).stdout.starts_with(both_confirmed)
     }
+
+    expect run_command("combine", input: first + second)
+      == CommandResult { exit_code: 1, stdout: "{both_confirmed}{spares}\n\n" }
   })
 }
 
