@@ -653,6 +653,20 @@ test "two logs that each confirm both bulletins still do when they're joined" wi
   })
 }
 
+test "however many faded broadcasts are joined, a long bulletin stays confirmed" with scenarios {
+  with_tool(() => {
+    text = samples.replace("\n\n", "\n") + "78110 78140 78120 78160 78130\nKEEP CLEAR OF THE BERG\n"
+    sent = run_command("send --number 1 --repeat 9", input: text).stdout
+    first_seed = 8 * each(0..3)
+    var joined = ""
+    for seed in first_seed..first_seed + 8 {
+      heard = run_command("link --fade-length 150 --seed={seed}", input: sent).stdout
+      joined.add(run_command("receive", input: heard).stdout)
+      expect run_command("combine", input: joined).stdout.starts_with("confirmed 001\n{text}\n")
+    }
+  })
+}
+
 data Ending { padding: u8, has_return: Bool }
 
 test "however each line of a noisy log is saved, combine's answer is the same" (

@@ -69,3 +69,22 @@ test "$count" -eq 0
 
 hear 9 --flip-every 20
 confirm
+
+# Each further broadcast is added to the log. None may lose a bulletin that was confirmed before it.
+: > broadcasts
+: > confirmed_before
+for seed in 1 2 3 4 5 6 7 8; do
+  hear 9 --fade-length 150 --seed "$seed"
+  cat log >> broadcasts
+  case $seed in 5 | 6 | 7) continue ;; esac
+
+  cp broadcasts log
+  confirm
+  echo "$((9 * seed)) copies confirm $count"
+  test "$count" -ge 990
+  if grep -vxFf confirmed confirmed_before > lost; then
+    echo "$(wc -l < lost) bulletins were confirmed from fewer copies, but not now"
+    exit 1
+  fi
+  mv confirmed confirmed_before
+done
