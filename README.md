@@ -65,9 +65,15 @@ still go unshown,** even a whole order such as `[CANCEL]`. The order of the stre
 
 If no copy is right as it stands, it lines the copies up place by place, and tries the likeliest
 texts that they could spell, reading each character in either shift. It never fills in a character
-that no copy heard, and it needs one whole seal. The search is limited, to 32 pieces of copies and
-about 12,000 texts for each seal. So it can miss a bulletin that's all there, most often when there
-are long gaps among lines that are nearly alike, or when a fragment with no seal overlaps no other.
+that no copy heard, and it needs one whole seal. One copy that's lined up wrongly can spoil the
+rest, so it tries the best 64 pieces of copies eight at a time, and only then the best 32 together.
+It stops after about 12,000 texts for each seal. So it can miss a bulletin that's all there, most
+often when there are long gaps among lines that are nearly alike, or when a fragment with no seal
+overlaps no other.
+
+Logs of several broadcasts can be joined, and more copies nearly always help. But they change which
+pieces are tried together, so on a very bad link a joined log can, rarely, miss a bulletin that one
+of its parts confirms.
 
 ## The logs that `combine` reads
 A log can be just what `receive` printed, or be saved from a terminal window or copied off its screen:
@@ -231,14 +237,17 @@ was confirmed wrongly.
 | Link | Sent once | Twice | Three times | Nine times |
 |-|-|-|-|-|
 | the default | 11.7% | 94.2% | 99.9% | 100.0% |
-| `--fade-length 150` | 0.7% | 42.2% | 87.3% | 99.5% |
+| `--fade-length 150` | 0.7% | 42.2% | 87.3% | 99.8% |
 | `--fade-every 300 --fade-length 8` | 12.0% | 94.9% | 99.9% | 100.0% |
-| `--flip-every 30 --slip-every 0` | 0.0% | 3.6% | 36.0% | 91.6% |
+| `--flip-every 30 --slip-every 0` | 0.0% | 3.6% | 36.1% | 93.6% |
 
 On four cores, a log of 999 such bulletins, each sent nine times, takes `combine` half a second and
 50 MB on the default link, and under two seconds when hardly any can be confirmed. test/combine.sh
 runs both. Padding the first to 200 columns adds under a tenth of a second, and about 20 MB. If every
 copy uses up its guesses at sealed spaces, it takes about four seconds.
+
+With `--fade-length 150`, 18, 27, 36 and 72 copies each confirm all 999 of that script's bulletins.
+The last takes under three seconds and 360 MB, or about seven seconds if none can be confirmed.
 
 The receiver decodes about 130 million bits a second. To measure that and both tables again, which
 takes a few minutes, run:

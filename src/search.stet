@@ -6,10 +6,6 @@ import ./lineup { Column }
 import ./piece { Cell }
 import ./seal { Seal }
 
-// Each wrong text has one chance in 2^32 of matching, so this keeps a search's risk below one in a
-// million.
-const max_tries = 4096
-
 // How much costlier the texts of each round may be than those of the round before.
 const round_width = 4
 
@@ -51,7 +47,7 @@ fn layers_of(columns: [Column]) -> List<List<Node>> {
 // A turn that's still to be tried, after the first `size` characters of the text.
 data Fork { layer: Size, choice: Size, size: Size, extra: Int }
 
-pub fn find(seal: Seal, columns: [Column]) -> Bulletin? {
+pub fn find(seal: Seal, columns: [Column], max_tries: Size) -> Bulletin? {
   claim if result is some(bulletin) { bulletin.seal == seal }
 
   layers = layers_of(columns)
