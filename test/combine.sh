@@ -70,12 +70,18 @@ test "$count" -eq 0
 hear 9 --flip-every 20
 confirm
 
+"$PROGRAM" send --number 1 --repeat 9 text > signal
+for seed in 1 2 3 4 5 6 7 8; do
+  "$PROGRAM" link --fade-length 150 --seed "$seed" signal | "$PROGRAM" receive > "heard$seed" &
+  listeners="$listeners $!"
+done
+for listener in $listeners; do wait "$listener" || test $? -eq 1; done
+
 # Each further broadcast is added to the log. None may lose a bulletin that was confirmed before it.
 : > broadcasts
 : > confirmed_before
 for seed in 1 2 3 4 5 6 7 8; do
-  hear 9 --fade-length 150 --seed "$seed"
-  cat log >> broadcasts
+  cat "heard$seed" >> broadcasts
   case $seed in 5 | 6 | 7) continue ;; esac
 
   cp broadcasts log
