@@ -57,6 +57,16 @@ test "a seal is an ordinary line before and after the text, and repeats keep it"
   })
 }
 
+test "send drops the spaces that end a line, but only from text that it seals" with scenarios {
+  with_tool(() => {
+    text = " STEER  042 \nHOLD   \n"
+    expect run_command("send --number 41", input: text)
+      == run_command("send", input: "#041-0360515595\n STEER  042\nHOLD\n#041-0360515595\n")
+    expect run_command("receive", input: run_command("send", input: text).stdout)
+      == CommandResult { stdout: "{text}\n" }
+  })
+}
+
 test "send refuses to number past 999, or to seal a seal, and sends nothing" with scenarios {
   with_tool(() => {
     expect run_command("send --number 998", input: "Go 042\n\nHOLD\n\n").exit_code == 0
@@ -594,6 +604,15 @@ test "a bulletin that was sent with a space at a line's end is confirmed from a 
     heard = run_command("receive", input: sent).stdout
     expect run_command("combine", input: saved(heard, each(0, 11, 80), each("\n", "\r\n")))
       == CommandResult { stdout: "confirmed 041\nSTEER 042 \nHOLD\nUNTIL 0600  \n\n" }
+  })
+}
+
+test "a bulletin that was sealed with a space at a line's end is pieced together" with scenarios {
+  heard = "#041-0372222496\nST[_ER] 042 \nHOLD AT 79-10.0N\n#041-0372222496\n\n"
+    + "#041-0372222496\nSTEER 042 \nHOLD AT 7[_-10.0]N\n#041-0372222496\n\n"
+  with_tool(() => {
+    expect run_command("combine", input: heard.replace("\n", each("\n", "\r\n")))
+      == CommandResult { stdout: "confirmed 041\nSTEER 042 \nHOLD AT 79-10.0N\n\n" }
   })
 }
 
