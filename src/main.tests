@@ -494,6 +494,11 @@ fn saved(printed: Str, width: Size, line_end: Str) -> Text {
   printed.lines().map(line => line.pad_end(width) + line_end).join("")
 }
 
+// What a terminal saves, if it drops the spaces that end each line.
+fn trimmed(printed: Str) -> Text {
+  printed.lines().map(line => "{line.trim_end_chars(" ")}\n").join("")
+}
+
 test "combine reads a perfect log that was saved from a terminal" with scenarios {
   heard = """
     #041-2726168342
@@ -587,11 +592,16 @@ test "every sealed bulletin that crosses a clean link is confirmed" (keys: List<
     for lines in bulletins {
       if lines.is_empty() { continue }
       number += 1
-      expected.add("confirmed {number.zero_pad(3)}\n{lines.join("\n")}\n\n")
+      expected.add("confirmed {number.zero_pad(3)}\n{trimmed(lines.join("\n"))}\n")
     }
 
     for line_end in ["\n", "\r\n", " \n", "   \r\n"] {
       expect run_command("combine", input: heard.replace("\n", line_end))
+        == CommandResult { stdout: expected }
+    }
+
+    for width in [0, 3, 80] {
+      expect run_command("combine", input: saved(trimmed(heard), width, "\n"))
         == CommandResult { stdout: expected }
     }
   })

@@ -121,13 +121,19 @@ test "a long bulletin is pieced together too" {
 }
 
 type Fate = kept | lost_in_first | lost_in_second | lost_in_both
-type Place = Int where 0 <= it < 36
+type Place = Int where 0 <= it < 42
+type Spaces = Int where 0 <= it <= 3
 
 test "two copies with losses are enough just if each character is in one of them" (
   losses: List<(Place, Fate)>,
+  end_spaces: [Spaces; 2],
 ) {
-  text = "TO 78-15.5N 011-00.0E|STEER 000 UTC|"
-  fates = Map.of_pairs(losses)
+  ends = end_spaces.map(size => " ".repeat(size))
+  text = each(
+    "TO 78-15.5N 011-00.0E|STEER 000 UTC|",
+    "TO 78-15.5N 011-00.0E{ends[0]}|STEER 000 UTC{ends[1]}|",
+  )
+  fates = Map.of_pairs(losses.filter(((at, _)) => at < text.size))
   copies = [Fate.lost_in_first, :lost_in_second].map(own => {
     heard = List.filled_by(text.size, at => {
       fate = fates.get(at) else Fate.kept
