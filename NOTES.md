@@ -1,12 +1,7 @@
 # Notes
 
 ## Open questions
-- Should `send --number` drop the spaces at the end of a line before it seals the text? Today the
-  check covers them, and in a log they look just like padding. Ignoring them all would break rule 13,
-  so `combine` keeps those that a whole copy needs to match its seal. But it can't piece such a
-  bulletin together from damaged copies. And padding can hide how many spaces there were, so rule 13
-  holds for such a bulletin in a padded log only within the limits that README.md gives. Dropping
-  them in `send` would end both problems, but the ticket says that `send` is unchanged.
+None.
 
 ## Rules that must always hold
 1. A fade or a slip doesn't change a position without leaving a mark, except where the damaged
@@ -32,7 +27,8 @@
 11. Nothing is printed as confirmed unless its number and text match a seal that was heard.
 12. No character is made up to fit a check. Each was heard at its place in some copy, in either
     shift.
-13. A sealed bulletin that crosses a clean link is always confirmed.
+13. A bulletin that `send` now seals is always confirmed over a clean link, however its log's lines
+    are padded or trimmed.
 14. A log gives the same entries and exit code with either kind of line end.
 15. No space is taken for padding if a character or a mark follows it on its line, other than more
     spaces.

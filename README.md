@@ -43,7 +43,8 @@ the signal arrives, and exits with 1 if it marked anything or heard no bulletin.
 `--repeat N` sends the whole series N times, from 1 to 9. `--number K` numbers the bulletins from K,
 and sends a seal such as `#041-2726168342` as a line before each one and again after it. A seal has
 the number, and the CRC-32 of those three digits and the text. `send` sends nothing if a number
-would be outside 1 to 999, or if text to be sealed holds something shaped like a seal.
+would be outside 1 to 999, or if text to be sealed holds something shaped like a seal. It drops the
+spaces that end each line of a bulletin that it seals. Without `--number`, it keeps them.
 
 `combine` reads what `receive` printed, with the copies in any order. It confirms a bulletin when
 text from the copies matches a seal that one of them bears. It prints these, each with an empty line
@@ -85,9 +86,11 @@ A log can be just what `receive` printed, or be saved from a terminal window or 
 - A log is refused if it has a tab, a carriage return anywhere else, or any other character that
   `receive` never prints. The message gives that byte's position in the log as it was saved.
 
-**Don't end a line of a sealed bulletin with spaces.** Its check covers them, and they look just like
-padding. So such a bulletin isn't pieced together from damaged copies. It's confirmed, and printed
-with those spaces, if one whole copy still has them, and any of these is true:
+**An older `send` sealed the spaces at a line's end,** and they look just like padding. Such a
+bulletin is printed with those spaces. From a log that's just as `receive` printed it, it's pieced
+together like any other, by a second search that takes end spaces for text. A log or a copy counts as
+padded if spaces follow each seal that has a line to itself. There the bulletin is confirmed only if
+one whole copy still has its spaces, and any of these is true:
 - No padding was added to the copy.
 - It has no marks, and the same number of spaces was added to each line.
 - It has no marks, and one of 1,000 guesses finds which spaces were sent. That's enough for 7 spaces
@@ -107,8 +110,9 @@ you read what `receive` prints, or an unconfirmed copy:
 **A confirmed bulletin is free of all of those:** it has no missing, repeated or wrong text, doesn't
 end too soon, and isn't two bulletins joined. That rests on its check, which a wrong text passes one
 time in 2^32. So even a search that tries all its texts is fooled less than three times in a
-million. Guessing at the spaces of a padded copy that's wrong, but has no marks, adds one in four
-million. A seal is no defense against a forgery.
+million, for each seal, however many copies there are. A second search, for sealed end spaces, doubles
+that. Guessing at the spaces of a padded copy that's wrong, but has no marks, adds one in four million
+for each such copy. A seal is no defense against a forgery.
 
 A sealed bulletin can still be missed altogether. Its number is then listed under `not confirmed`,
 but only if it's between two that were heard. **A missed first or last bulletin can't show,** and
@@ -199,13 +203,15 @@ and a word that's read one or two bits out of step is never valid.
 The proofs start from the bits that the receiver hears, and know nothing of what was sent. So these
 are only tested:
 - That a clean signal prints what was sent, and that one wrong bit leaves no trace.
-- Finding the right alignment, and recovering after a slip. If the calling signal is spoiled, the
-  receiver can begin with the copies swapped, which garbles a few words, with `~` and `?` marks.
+- Finding the right alignment, and recovering after a slip, in prose and in tables. If the calling
+  signal is spoiled, the receiver can begin with the copies swapped, which garbles a few words, with
+  `~` and `?` marks.
 - That it stays aligned on a link with no slips. Enough damage can look just like a slip.
 - That `receive` passes each bit to the receiver and each result to the page, that it cuts off an
   open bulletin when the signal ends, and when it exits with 2.
 - The page's line ends, the sender's shifts, the link and the size of the state.
-- The sender's seals and repeats, and that a sealed bulletin that crosses a clean link is confirmed.
+- The sender's seals and repeats, and that a sealed bulletin that crosses a clean link is confirmed,
+  however its log is padded or trimmed.
 - That `combine` takes the padding off every line, splits the log into lines and copies, finds every
   seal and every unflagged stretch, and prints just what it confirmed and kept.
 - That a copy is compared only with the bulletins whose seals it bears, and is left out if they have

@@ -61,9 +61,11 @@ test "any number of sealed spaces are found if each line is given the same paddi
     == "confirmed 001\n{text}\n"
 }
 
-test "sealed spaces are searched for only in a copy with no marks" {
-  heard = sealed(1, "A \nB\n").replace("B", "B   ")
-  expect combined([heard]) == "confirmed 001\nA \nB\n\n"
+test "sealed spaces are searched for in a padded copy only if it has no marks" {
+  unpadded = sealed(1, "A \nB\n").replace("B", "B   ")
+  heard = unpadded.replace("\n", " \n")
+  expect combined([each(heard, unpadded, unpadded.replace("B", "[B]"))])
+    == "confirmed 001\nA \nB\n\n"
 
   flagged = heard.replace("B", "[B]")
   expect combined([flagged])

@@ -106,7 +106,7 @@ fn without_padding(line: [u8]) -> [u8] {
   line.trim_end_chars(" ")
 }
 
-fn Printout.new(take printed: List<u8>, take padding: List<Size>) -> Printout {
+pub fn Printout.new(take printed: List<u8>, take padding: List<Size>) -> Printout {
   text = printed.filter(byte => byte is not '[' | ']')
   flags = flags_of(printed)
   var sightings = List<Sighting>(), line: Size = 0

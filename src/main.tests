@@ -607,11 +607,10 @@ test "every sealed bulletin that crosses a clean link is confirmed" (keys: List<
   })
 }
 
-test "a bulletin that was sent with a space at a line's end is confirmed from a saved log"
+test "a bulletin that was sealed with a space at a line's end is confirmed from a saved log"
     with scenarios {
   with_tool(() => {
-    sent = run_command("send --number 41", input: "STEER 042 \nHOLD\nUNTIL 0600  \n").stdout
-    heard = run_command("receive", input: sent).stdout
+    heard = "#041-2180746810\nSTEER 042 \nHOLD\nUNTIL 0600  \n#041-2180746810\n\n"
     expect run_command("combine", input: saved(heard, each(0, 11, 80), each("\n", "\r\n")))
       == CommandResult { stdout: "confirmed 041\nSTEER 042 \nHOLD\nUNTIL 0600  \n\n" }
   })

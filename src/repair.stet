@@ -3,6 +3,7 @@
 import parallel
 import ./bulletin { Bulletin }
 import ./corridor { Guide }
+import ./end_spaces
 import ./lineup { Lineup }
 import ./log { Printout }
 import ./matching { Caution }
@@ -36,6 +37,22 @@ const max_unguided = 1000
 pub fn repair(wanted: [Seal], printouts: [Printout]) -> List<Bulletin> {
   claim every bulletin in result { wanted.has(bulletin.seal) }
 
+  found = repair_as(:trimmed, wanted, printouts)
+  if found.size == wanted.size { return found }
+
+  // The rest may have been sealed with spaces that were taken for padding.
+  spaced = end_spaces.restore(printouts) else return found
+  done = Set.of(found.map(bulletin => bulletin.seal))
+  found + repair_as(:spaced, wanted.filter(seal => not done.has(seal)), spaced)
+}
+
+// Whether the copies have their end spaces. If so, the search is only for bulletins that have some
+// too, so that padding makes no difference to any other.
+type LineEnds = trimmed | spaced
+
+fn repair_as(ends: LineEnds, wanted: [Seal], printouts: [Printout]) -> List<Bulletin> {
+  claim every bulletin in result { wanted.has(bulletin.seal) }
+
   if wanted.is_empty() { return [] }
   pieces = Set.of(printouts.flat_map(printout => piece.cut(printout))).keys()
   var own = Map.of(wanted, seal => (seal, List<Size>()))
@@ -46,10 +63,13 @@ pub fn repair(wanted: [Seal], printouts: [Printout]) -> List<Bulletin> {
   strays = find_strays(pieces, Clues.new(pieces, own))
   found = parallel.map(wanted, seal => {
     indexes = (own.get(seal) else []) + (strays.get(seal) else [])
+    if ends is :spaced and not indexes.any(index => pieces[index].has_end_space()) { return none }
     piece_together(seal, best_first(indexes.map(index => pieces[index]), seal))
   })
 
-  found.filter_map(bulletin => bulletin)
+  found
+    .filter_map(bulletin => bulletin)
+    .filter(bulletin => ends is :trimmed or bulletin.text.contains(" \n"))
 }
 
 // Returns the indexes of the pieces that look most like each seal's copies, though they lack it.

@@ -145,3 +145,19 @@ test "two copies with losses are enough just if each character is in one of them
 
   expect is_repaired(text, [copies[0], copies[1]]) == not fates.values().has(:lost_in_both)
 }
+
+test "sealed spaces are pieced together only from copies that aren't padded" {
+  text = "STEER 042 |HOLD|"
+  copies = "$|ST[_ER] 042 |HOLD|$||$|STEER 042 |HO[_D]|$|"
+  padded = copies.replace("$|", "$  |")
+  expect is_repaired(text, [copies]) and is_repaired(text, [padded, copies])
+  expect not is_repaired(text, [padded])
+  expect not is_repaired(text, [padded.replace("||", "|A LINE TOO LONG TO PAD[_]$||")])
+}
+
+test "a sealed space can come from a copy that has lost its seals" {
+  expect is_repaired("THEN STEER 042 |HOLD AT 78N|", [
+    "$|THEN STEER 04[__]|HOLD AT 78N|$",
+    "[~EN] STEER 042 |HOLD AT[~]",
+  ])
+}

@@ -65,7 +65,10 @@ pub fn compose(text: Str, first_number: Number? = none) -> List<List<Symbol>> {
     }
 
     if first_number is not none and has_seal(line) { fail Unsealable.holds_seal(index + 1) }
-    for character in line.chars {
+
+    // A log may pad or trim its lines, so a seal mustn't depend on the spaces that end them.
+    kept = if first_number is none { line } else { line.trim_end_chars(" ") }
+    for character in kept.chars {
       typed.push(keys.get(character) else fail Unsendable { line_number: index + 1, character })
     }
 
