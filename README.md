@@ -68,7 +68,7 @@ If no copy is right as it stands, it lines the copies up place by place, and tri
 texts that they could spell, reading each character in either shift. It never fills in a character
 that no copy heard, and it needs one whole seal. One copy that's lined up wrongly can spoil the
 rest, so it tries the best 64 pieces of copies eight at a time, and only then the best 32 together.
-It stops after about 12,000 texts for each seal. So it can miss a bulletin that's all there, most
+A search stops after about 12,000 texts for each seal. So it can miss a bulletin that's all there, most
 often when there are long gaps among lines that are nearly alike, or when a fragment with no seal
 overlaps no other.
 
@@ -253,7 +253,8 @@ runs both. Padding the first to 200 columns adds under a tenth of a second, and 
 copy uses up its guesses at sealed spaces, it takes about four seconds.
 
 With `--fade-length 150`, 18, 27, 36 and 72 copies each confirm all 999 of that script's bulletins.
-The last takes under three seconds and 360 MB, or about seven seconds if none can be confirmed.
+The last takes under three seconds and 360 MB. It takes about seven seconds if none can be confirmed,
+or if they all need the second search for sealed end spaces.
 
 The receiver decodes about 130 million bits a second. To measure that and both tables again, which
 takes a few minutes, run:

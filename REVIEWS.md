@@ -1,4 +1,5 @@
 # Reviews
+The two bugs below, and the three gaps that were put to the owner, have since been mended.
 
 ## 2027-01-07, second review, of f600b70
 Two bugs were found. Neither prints wrong text without a mark, or confirms it.
