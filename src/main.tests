@@ -24,6 +24,8 @@ test "send refuses what it can't send, and sends none of it" with scenarios {
   with_tool(() => {
     expect run_command("send", input: "OK\n\n78°")
       == refusal("line 3: the code has no character '°'")
+    expect run_command("send", input: "HOLD\n\nSTEER 042?\n")
+      == refusal("line 3: the code has no character '?'")
     expect run_command("send x") == refusal("\"x\": no such file or folder")
     scenarios.write_file("latin", [u8(0xb0)])
     expect run_command("send latin") == refusal("the text isn't UTF-8")
@@ -35,6 +37,23 @@ test "send repeats the whole series, from one to nine times" with scenarios {
     times = each(1, 2, 9)
     expect run_command("send --repeat {times}", input: "A\n\nB")
       == CommandResult { stdout: run_command("send", input: "A\n\nB").stdout.repeat(times) }
+  })
+}
+
+test "send writes exactly these bits, and begins each repeat on a new line" with scenarios {
+  once = """
+    11100001101101110000110111000011100001101110000110110111000011011100001110000110
+    11100001101101110000110111000011100001101110000110110111000011011100001110000110
+    11100001101101110000110111000011100001101110000110110111000011011100001110000110
+    11100110001101110000110111000011100001100100011011110111000010000111101110011000
+    11100001101101110000110010110001000110111110000110100001111001000110111110000110
+    11011100001100101100110010110011100001101101110000010001101111010010101101110000
+    11110000011100101100111100000111011100001111000001110100101011110000011111000001
+    1111000001111100000111110000011111000001
+    """
+  with_tool(() => {
+    scenarios.write_file("route", "go 7 \n")
+    expect run_command("send --repeat 2 route") == CommandResult { stdout: "{once}\n{once}\n" }
   })
 }
 
@@ -151,6 +170,36 @@ test "receive leaves a mark if the signal stops as a bulletin is being called" w
   })
 }
 
+test "receive marks a late start and an early end" with scenarios {
+  with_tool(() => {
+    sent = run_command("send", input: "HOLD AT 78-15.2N 015-30.5E\nTHEN STEER 042").stdout
+    expect run_command("receive", input: sent.replace("\n", "")[403..1215])
+      == CommandResult { exit_code: 1, stdout: "[~] 78-15.2N 015-30.5E\nTHEN ST[EER~]\n\n" }
+  })
+}
+
+test "receive reads a file, and recovers from a dropped bit in a table" with scenarios {
+  text = """
+    ICE EDGE LATITUDES
+    78110 78140 78120 78160 78130
+    78170 78150 78190 78120 78180
+    78140 78110 78160 78130 78170
+    78150 78180 78120 78190 78140
+    """
+  printed = """
+    ICE EDGE LATITUDES
+    [781__~1?0] 78[1?0] 78[1?0~60] 78130
+    78170 78150 78190 78120 78180
+    78140 78110 78160 78130 78170
+    78150 78180 78120 78190 78140
+    """
+  with_tool(() => {
+    bits = run_command("send", input: text).stdout.replace("\n", "")
+    scenarios.write_file("signal", "{bits[..800]}{bits[801..]}\n")
+    expect run_command("receive signal") == CommandResult { exit_code: 1, stdout: "{printed}\n\n" }
+  })
+}
+
 test "receive stops at a byte that isn't a bit, and prints what came before" with scenarios {
   with_tool(() => {
     expect run_command("receive", input: sent_bits() + "2" + sent_bits()) == CommandResult {
@@ -195,6 +244,26 @@ test "the seed chooses the damage" with scenarios {
     heard = run_command("link --seed 5", input: sent_bits())
     expect heard == run_command("link --seed 5", input: sent_bits())
     expect heard != run_command("link --seed 6", input: sent_bits())
+  })
+}
+
+test "a seed does the same damage in every build" with scenarios {
+  damaged = """
+    01011100100000111000001000011100100101111100101101001001000000111100110100101011
+    10010100010110001111000000000100010110110011110111111100111110000110110111000011
+    01110000111000011011100001101101110000110111000011100001101110000110110111000011
+    01110000111000011011100001101101110000110111000011100001101110000110101110000110
+    11100001110011010111011101110011100001101110000111000011011100110001101110000110
+    11100001110000110010001101111011100001000011110111001100011100001101101110000110
+    01011000100011011111000011010000111100101001001111000011000110011101100101100000
+    11101011110000110110111010111010011100111001010001100111011110000010001110101111
+    10000011101101101101010101111000001100011011111010000000111110000011111000011111
+    100000111110000010100100
+    """
+  with_tool(() => {
+    settings = "--seed 3 --fade-every 200 --fade-length 10 --flip-every 100 --slip-every 200"
+    expect run_command("link {settings}", input: run_command("send", input: "GO 042").stdout)
+      == CommandResult { stdout: "{damaged}\n" }
   })
 }
 
@@ -469,6 +538,34 @@ test "combine keeps a copy whose stretch is broken up, or only in another bullet
   expect_combined(heard, entries, exit_code: 1)
 }
 
+test "combine takes a stray ] for text, and an unclosed [ to flag the rest of its line"
+    with scenarios {
+  heard = """
+    #041-2726168342
+    STEER 042
+    #041-2726168342
+
+    #041-2726168342
+    STEER] 042
+    #041-2726168342
+
+    #041-2726168342
+    STEER [CANCEL
+    042
+    #041-2726168342
+    """
+  entries = """
+    confirmed 041
+    STEER 042
+
+    unconfirmed copy
+    #041-2726168342
+    STEER] 042
+    #041-2726168342
+    """
+  expect_combined(heard, entries, exit_code: 1)
+}
+
 test "combine prints nothing for a character that receive never prints" with scenarios {
   with_tool(() => {
     expect run_command("combine", input: "#041-2726168342\nSTEER 042\n#041-2726168342\n\nstop\n\n")
@@ -613,6 +710,17 @@ test "a bulletin that was sealed with a space at a line's end is confirmed from 
     heard = "#041-2180746810\nSTEER 042 \nHOLD\nUNTIL 0600  \n#041-2180746810\n\n"
     expect run_command("combine", input: saved(heard, each(0, 11, 80), each("\n", "\r\n")))
       == CommandResult { stdout: "confirmed 041\nSTEER 042 \nHOLD\nUNTIL 0600  \n\n" }
+  })
+}
+
+test "a padded log gives back the spaces that were sealed, and no others" with scenarios {
+  flagged = "#042-1983996594\nICE CLOSING\nKEEP [CLEAR]\n#042-1983996594\n\n"
+  heard = "#041-2180746810\nSTEER 042\nHOLD\nUNTIL 0600\n#041-2180746810\n\n{flagged}"
+  entries = "confirmed 041\nSTEER 042 \nHOLD\nUNTIL 0600  \n\n"
+    + "not confirmed: 042\n\nunconfirmed copy\n{flagged}"
+  with_tool(() => {
+    scenarios.write_file("log", saved(heard, 30, "\n"))
+    expect run_command("combine log") == CommandResult { exit_code: 1, stdout: entries }
   })
 }
 
