@@ -2,9 +2,9 @@
 
 import ./bulletin { Bulletin }
 import ./end_spaces
-import ./log { Printout, is_mark }
+import ./log { Printout }
 import ./repair { repair }
-import ./seal { Seal, seal_size }
+import ./seal { Seal }
 
 pub type Summary {
   confirmed: List<Bulletin>,
@@ -73,13 +73,18 @@ fn confirm(printouts: [Printout]) -> List<Bulletin> {
   for printout in printouts {
     for index, sighting in printout.sightings {
       edit bulletins = by_seal.get_or_insert(sighting.seal, [])
-      if whole_copy(printout, index) is some(bulletin) { bulletins.push_unique(bulletin) }
+      found = whole_copy(printout, index) else end_spaces.whole_copy(printout, index)
+      if found is some(bulletin) { bulletins.push_unique(bulletin) }
     }
   }
 
-  wanted = by_seal.filter_map((seal, bulletins) => if bulletins.is_empty() { seal } else { none })
-  prove every seal in wanted { is_borne(seal, printouts) }
-  for bulletin in repair(wanted, printouts) {
+  for bulletin in repair(unconfirmed(by_seal), printouts) {
+    invariant is_all_borne(by_seal, printouts)
+
+    by_seal[bulletin.seal] = [bulletin]
+  }
+
+  for bulletin in end_spaces.repair(unconfirmed(by_seal), printouts) {
     invariant is_all_borne(by_seal, printouts)
 
     by_seal[bulletin.seal] = [bulletin]
@@ -88,29 +93,18 @@ fn confirm(printouts: [Printout]) -> List<Bulletin> {
   by_seal.values().flatten()
 }
 
+fn unconfirmed(by_seal: Map<Seal, List<Bulletin>>) -> List<Seal> {
+  claim every seal in result { by_seal.has(seal) }
+
+  by_seal.filter_map((seal, bulletins) => if bulletins.is_empty() { seal } else { none })
+}
+
 // Returns the bulletin between a sighting and the next, if it's right as it stands.
 fn whole_copy(printout: Printout, index: Size) -> Bulletin? {
   require index < printout.sightings.size
   claim if result is some(bulletin) { bulletin.seal == printout.sightings[index].seal }
 
-  opening = printout.sightings[index]
-  closing = try printout.sightings.get(index + 1)
-  if closing.seal != opening.seal { return none }
-  between = printout.text[opening.at + seal_size..closing.at]
-  text = try between.strip_prefix("\n")
-  if Bulletin.confirm(opening.seal, text) is some(bulletin) { return bulletin }
-
-  // Some of what was taken for padding may have been sent, and sealed.
-  padding = printout.padding[opening.line + 1..closing.line]
-  if padding.all(size => size == 0) { return none }
-  if end_spaces.confirm(opening.seal, text, padding) is some(bulletin) { return bulletin }
-
-  // A search is only worth its time and its risk for a copy that seems to have crossed a clean
-  // link.
-  is_marked = printout.flags[opening.at..closing.at].any(flag => flag is not :plain)
-    or text.any(byte => is_mark(byte))
-  if is_marked { return none }
-  end_spaces.find(opening.seal, text, padding, seal_padding: printout.padding[opening.line])
+  Bulletin.confirm(printout.sightings[index].seal, try printout.sealed_text(index))
 }
 
 fn missing_numbers(confirmed: [Bulletin], printouts: [Printout]) -> List<Int> {

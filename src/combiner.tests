@@ -1,12 +1,14 @@
 import ./log
 import ./seal { Number }
 
-fn sealed(number: Number, text: Str) -> Text {
+pub fn sealed(number: Number, text: Str) -> Text {
   line = Seal.of(number, text).printed.utf8_lossy()
   "{line}\n{text}{line}\n"
 }
 
-fn combined(copies: [Text]) -> Text { combine(log.read(copies.join("\n"))).printed().utf8_lossy() }
+pub fn combined(copies: [Text]) -> Text {
+  combine(log.read(copies.join("\n"))).printed().utf8_lossy()
+}
 
 test "one copy is enough, whatever its brackets and whatever is around its seals" {
   expect combined(["[~K]#04[1-2726168342]\n[STEER] 042[]\n#041-2726168342[_~]\n"])
@@ -40,36 +42,6 @@ test "a copy with a damaged seal is printed, though its bulletin is confirmed" {
   damaged = "#041-2726168342\nSTEER 042\n#041-272616834[3]\n"
   expect combined([damaged, sealed(41, "STEER 042\n")])
     == "confirmed 041\nSTEER 042\n\nunconfirmed copy\n{damaged}\n"
-}
-
-test "spaces that were sealed at the end of a line are kept, with either kind of line end" {
-  text = "STEER 042 \nHOLD\nEND{" ".repeat(2000)}\n"
-  heard = sealed(1, "A\n") + sealed(2, text)
-  expect combined([heard.replace("\n", each("\n", "\r\n"))])
-    == "confirmed 001\nA\n\nconfirmed 002\n{text}\n"
-}
-
-test "a sealed space that the log lacks isn't made up" {
-  trimmed = sealed(1, "A  \nB\n").replace(" ", "")
-  expect combined([trimmed.replace("A", each("A", "A ")).replace("B", each("B", "B   "))])
-    == "not confirmed: 001\n\nunconfirmed copy\n{trimmed}\n"
-}
-
-test "any number of sealed spaces are found if each line is given the same padding" {
-  text = "STEER 042     \nHOLD\n".repeat(20)
-  expect combined([sealed(1, text).replace("\n", each(" \n", "   \r\n"))])
-    == "confirmed 001\n{text}\n"
-}
-
-test "sealed spaces are searched for in a padded copy only if it has no marks" {
-  unpadded = sealed(1, "A \nB\n").replace("B", "B   ")
-  heard = unpadded.replace("\n", " \n")
-  expect combined([each(heard, unpadded, unpadded.replace("B", "[B]"))])
-    == "confirmed 001\nA \nB\n\n"
-
-  flagged = heard.replace("B", "[B]")
-  expect combined([flagged])
-    == "not confirmed: 001\n\nunconfirmed copy\n{flagged.replace(" ", "")}\n"
 }
 
 // Stretches that a copy may have, and which of the two bulletins below have each one.

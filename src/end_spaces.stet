@@ -1,16 +1,44 @@
 // `send` no longer seals the spaces at the end of a line, but older bulletins have them. In a log
 // they look just like padding, and only the check can tell them apart.
+//
+// The rest of `combine` takes every such space for padding. When that confirms nothing, it falls
+// back on this module's `whole_copy` and `repair`.
 
+import parallel
 import ./bulletin { Bulletin }
-import ./log { Printout, Sighting }
+import ./log { Printout, Sighting, is_mark }
+import ./piece { Piece }
+import ./pool { Pool }
+import ./repair { piece_together }
 import ./seal { Seal, seal_size }
+import ./teleprinter { lost_mark }
 
 // Each wrong guess has one chance in 2^32 of matching, so to try them all would confirm any text.
 // This many find 7 spaces among 5 lines, 2 among 43, or 1 among 999.
 const max_guesses = 1000
 
+// Returns the bulletin between a sighting and the next, if it lacks only some of its end spaces.
+pub fn whole_copy(printout: Printout, index: Size) -> Bulletin? {
+  require index < printout.sightings.size
+  claim if result is some(bulletin) { bulletin.seal == printout.sightings[index].seal }
+
+  text = try printout.sealed_text(index)
+  opening = printout.sightings[index]
+  closing = printout.sightings[index + 1]
+  padding = printout.padding[opening.line + 1..closing.line]
+  if padding.all(size => size == 0) { return none }
+  if confirm(opening.seal, text, padding) is some(bulletin) { return bulletin }
+
+  // Guessing is only worth its time and its risk for a copy that seems to have crossed a clean
+  // link.
+  is_marked = printout.flags[opening.at..closing.at].any(flag => flag is not :plain)
+    or text.any(byte => is_mark(byte))
+  if is_marked { return none }
+  find(opening.seal, text, padding, seal_padding: printout.padding[opening.line])
+}
+
 // Returns the bulletin, if the text matches the seal once each line ends with that many spaces.
-pub fn confirm(seal: Seal, text: [u8], spaces: [Size]) -> Bulletin? {
+fn confirm(seal: Seal, text: [u8], spaces: [Size]) -> Bulletin? {
   claim if result is some(bulletin) { bulletin.seal == seal }
 
   Bulletin.confirm(seal, spaced(text, spaces))
@@ -32,7 +60,7 @@ fn spaced(text: [u8], spaces: [Size]) -> List<u8> {
 
 // Returns the bulletin, if it finds a part of each line's padding that makes the text match the
 // seal.
-pub fn find(seal: Seal, text: [u8], padding: [Size], seal_padding: Size) -> Bulletin? {
+fn find(seal: Seal, text: [u8], padding: [Size], seal_padding: Size) -> Bulletin? {
   claim if result is some(bulletin) { bulletin.seal == seal }
 
   // No space is sent after a seal. So if each line was given as many, the seal's shows how many.
@@ -56,9 +84,29 @@ pub fn find(seal: Seal, text: [u8], padding: [Size], seal_padding: Size) -> Bull
   none
 }
 
+// Pieces bulletins together again, with end spaces taken for text. It looks only for bulletins that
+// have some, so that padding makes no difference to any other.
+pub fn repair(wanted: [Seal], printouts: [Printout]) -> List<Bulletin> {
+  claim every bulletin in result { wanted.has(bulletin.seal) }
+
+  if wanted.is_empty() { return [] }
+  restored = restore(printouts) else return []
+  pool = Pool.new(wanted, restored)
+  found = parallel.map(wanted, seal => {
+    pieces = pool.pieces_for(seal)
+    if pieces.any(has_end_space) { piece_together(seal, pieces) } else { none }
+  })
+
+  found.filter_map(one => one).filter(bulletin => bulletin.text.contains(" \n"))
+}
+
+fn has_end_space(piece: Piece) -> Bool {
+  piece.cells.map(cell => cell.character() else lost_mark).contains(" \n")
+}
+
 // Returns the copies with the spaces that ended their lines put back, as text. Returns none if
 // there were no such spaces, or the log is padded.
-pub fn restore(printouts: [Printout]) -> List<Printout>? {
+fn restore(printouts: [Printout]) -> List<Printout>? {
   if printouts.all(one => one.padding.all(size => size == 0)) or is_padded(printouts) {
     return none
   }

@@ -136,6 +136,16 @@ fn flags_of(printed: [u8]) -> List<Flag> {
   flags
 }
 
+// Returns the text from the line after a sighting up to the next one, if that's of the same seal.
+pub fn Printout.sealed_text(self, index: Size) -> [u8]? {
+  require index < @sightings.size
+
+  opening = @sightings[index]
+  closing = try @sightings.get(index + 1)
+  if closing.seal != opening.seal { return none }
+  @text[opening.at + seal_size..closing.at].strip_prefix("\n")
+}
+
 // What's left when it's cut at each bracketed part and each line end, less the spaces at the cuts.
 pub fn Printout.unflagged_stretches(self) -> List<[u8]> {
   var stretches = List<[u8]>()

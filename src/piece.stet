@@ -28,10 +28,6 @@ pub fn Cell.filler(self) -> Cell { Cell { sound: :nothing, after: @after } }
 // A stretch of a printout, which takes in the seal at each end if it has one.
 pub data Piece { cells: List<Cell>, seals: List<Seal> }
 
-pub fn Piece.has_end_space(self) -> Bool {
-  @cells.map(cell => cell.character() else lost_mark).contains(" \n")
-}
-
 pub fn cut(printout: Printout) -> List<Piece> {
   // After a cut, the page ends the line, though no line end was heard.
   size = printout.text.size - Int(printout.text.ends_with([gap_mark, '\n']))

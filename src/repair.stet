@@ -3,20 +3,16 @@
 import parallel
 import ./bulletin { Bulletin }
 import ./corridor { Guide }
-import ./end_spaces
 import ./lineup { Lineup }
 import ./log { Printout }
 import ./matching { Caution }
 import ./piece { Piece }
+import ./pool { Pool }
 import ./seal { Seal }
 import ./search
-import ./strays { Clues }
 
 // Each row makes the next one slower to add. This is enough for nine copies in three pieces each.
 const max_rows = 32
-
-// On a very bad link, most of the pieces that look like a bulletin's copies do so by chance.
-const max_strays = 8
 
 const few_pieces = 6
 
@@ -37,64 +33,13 @@ const max_unguided = 1000
 pub fn repair(wanted: [Seal], printouts: [Printout]) -> List<Bulletin> {
   claim every bulletin in result { wanted.has(bulletin.seal) }
 
-  found = repair_as(:trimmed, wanted, printouts)
-  if found.size == wanted.size { return found }
-
-  // The rest may have been sealed with spaces that were taken for padding.
-  spaced = end_spaces.restore(printouts) else return found
-  done = Set.of(found.map(bulletin => bulletin.seal))
-  found + repair_as(:spaced, wanted.filter(seal => not done.has(seal)), spaced)
-}
-
-// Whether the copies have their end spaces. If so, the search is only for bulletins that have some
-// too, so that padding makes no difference to any other.
-type LineEnds = trimmed | spaced
-
-fn repair_as(ends: LineEnds, wanted: [Seal], printouts: [Printout]) -> List<Bulletin> {
-  claim every bulletin in result { wanted.has(bulletin.seal) }
-
   if wanted.is_empty() { return [] }
-  pieces = Set.of(printouts.flat_map(printout => piece.cut(printout))).keys()
-  var own = Map.of(wanted, seal => (seal, List<Size>()))
-  for index, one in pieces {
-    for seal in Set.of(one.seals) { own.get_or_insert(seal, []).push(index) }
-  }
-
-  strays = find_strays(pieces, Clues.new(pieces, own))
-  found = parallel.map(wanted, seal => {
-    indexes = (own.get(seal) else []) + (strays.get(seal) else [])
-    if ends is :spaced and not indexes.any(index => pieces[index].has_end_space()) { return none }
-    piece_together(seal, best_first(indexes.map(index => pieces[index]), seal))
-  })
-
-  found
-    .filter_map(bulletin => bulletin)
-    .filter(bulletin => ends is :trimmed or bulletin.text.contains(" \n"))
+  pool = Pool.new(wanted, printouts)
+  parallel.map(wanted, seal => piece_together(seal, pool.pieces_for(seal))).filter_map(one => one)
 }
 
-// Returns the indexes of the pieces that look most like each seal's copies, though they lack it.
-fn find_strays(pieces: [Piece], clues: Clues) -> Map<Seal, List<Size>> {
-  var offers = List<(Int, Seal, Size)>(), strays = Map<Seal, List<Size>>()
-  for index, one in pieces {
-    for (seal, score) in clues.likely_seals(one) { offers.push((score, seal, index)) }
-  }
-
-  for (_, seal, index) in offers.sorted_by(offer => -offer.0) {
-    edit taken = strays.get_or_insert(seal, [])
-    if taken.size < max_strays { taken.push(index) }
-  }
-
-  strays
-}
-
-// The first row sets the columns out, so it should have both seals and as much text as possible.
-fn best_first(pieces: [Piece], seal: Seal) -> List<Piece> {
-  pieces.sorted_by(one => {
-    (-one.seals.count(borne => borne == seal), -one.cells.count(cell => cell.is_sure()))
-  })
-}
-
-fn piece_together(seal: Seal, pieces: [Piece]) -> Bulletin? {
+// The pieces come best first.
+pub fn piece_together(seal: Seal, pieces: [Piece]) -> Bulletin? {
   claim if result is some(bulletin) { bulletin.seal == seal }
 
   if pieces.size > batch_size {

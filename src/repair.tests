@@ -1,12 +1,17 @@
+import ./end_spaces
 import ./log
 
 // Whether `text` can be pieced together from those copies. In all of them | stands for a line end,
-// and in the copies $ stands for the text's seal.
-fn is_repaired(text: Str, copies: [Str]) -> Bool {
+// and in the copies $ stands for the text's seal. As in `combine`, a search for end spaces comes
+// second.
+pub fn is_repaired(text: Str, copies: [Str]) -> Bool {
   sent = text.replace("|", "\n")
   seal = Seal.of(41, sent)
   printed = copies.join("||").replace("|", "\n").replace("$", seal.printed.utf8_lossy())
-  [bulletin] = repair([seal], log.read(printed)) else return false
+  printouts = log.read(printed)
+  var found = repair([seal], printouts)
+  if found.is_empty() { found = end_spaces.repair([seal], printouts) }
+  [bulletin] = found else return false
   bulletin.text == sent.bytes
 }
 
@@ -144,20 +149,4 @@ test "two copies with losses are enough just if each character is in one of them
   })
 
   expect is_repaired(text, [copies[0], copies[1]]) == not fates.values().has(:lost_in_both)
-}
-
-test "sealed spaces are pieced together only from copies that aren't padded" {
-  text = "STEER 042 |HOLD|"
-  copies = "$|ST[_ER] 042 |HOLD|$||$|STEER 042 |HO[_D]|$|"
-  padded = copies.replace("$|", "$  |")
-  expect is_repaired(text, [copies]) and is_repaired(text, [padded, copies])
-  expect not is_repaired(text, [padded])
-  expect not is_repaired(text, [padded.replace("||", "|A LINE TOO LONG TO PAD[_]$||")])
-}
-
-test "a sealed space can come from a copy that has lost its seals" {
-  expect is_repaired("THEN STEER 042 |HOLD AT 78N|", [
-    "$|THEN STEER 04[__]|HOLD AT 78N|$",
-    "[~EN] STEER 042 |HOLD AT[~]",
-  ])
 }
