@@ -3,6 +3,9 @@
 // A symbol comes every 20 bits, so there are 20 alignments, and each bit tests one of them. The
 // receiver keeps to its alignment through a fade, so that it can read the first copy that gets
 // through. It moves only when its own alignment is failing and another one is working.
+//
+// One of the others is a whole word away. It has the same word boundaries, but takes first copies
+// for second ones, and `should_swap` decides on it. `should_move_boundaries` decides on the rest.
 
 must not panic
 
@@ -19,17 +22,19 @@ const streak_needed = 3
 const compelling_streak = 7
 const streak_bits = 3
 
-// Some text agrees with itself at a wrong alignment, so one stray miss mustn't be enough to move.
-const misses_to_move = 2
-const misses_to_give_up = 32
+// One conflict could be static.
+const conflicts_to_swap = 2
 
-// This many valid words among the last five show that the word boundaries are still right. One
-// wouldn't do, since a receiver that's out of step finds a word in four valid in the calling
-// signal.
+// After this many misses, the word boundaries give way to a convincing alignment, unless this many
+// of the last five words are valid. One valid word wouldn't do, since a receiver that's out of step
+// finds a word in four valid in the calling signal.
+const misses_to_move = 2
 const valid_words_to_stay = 2
 
-// Against a compelling alignment, it takes this many.
+// They give way to a compelling alignment after a single miss, unless this many are valid.
 const valid_words_to_resist = 4
+
+const misses_to_give_up = 32
 
 type Streaks = u64 where it < 1 << (streak_bits * period)
 type Countdown = u8 where 1 <= it <= period
@@ -54,6 +59,7 @@ pub type Aligner {
   // This keeps track of conflicts that have sure readings between them.
   pub readonly swap_watch: SwapWatch = SwapWatch.new(),
 }
+  claim @conflicts <= @misses
 
 pub fn Aligner.new() -> Aligner { Aligner {} }
 
@@ -65,8 +71,8 @@ pub fn Aligner.step(edit self, evidence: Evidence, line: DelayLine) -> Event {
   // It leaves an alignment that has missed less than twice only for one that's plainly better.
   claim if old @countdown is some(left) and left > 1 and old @misses < 2 {
     (result is :nothing and @countdown == left - 1 and @misses == old @misses)
-      or (result is :slipped and left == 11 and (old @swap_watch).conflicts() >= 2)
-      or (result is :slipped and old @misses == 1 and is_outdone(line, (21 - left) % 10))
+      or (result is :slipped and tests_swap(left) and (old @swap_watch).conflicts() >= 2)
+      or (result is :slipped and old @misses == 1 and is_outdone(line, bits_past_boundary(left)))
   }
 
   streak = @extend_streak(evidence)
@@ -78,8 +84,13 @@ pub fn Aligner.step(edit self, evidence: Evidence, line: DelayLine) -> Event {
   }
 
   bits_ago = u8(period + 1 - left)
-  if is_convincing and @is_failing(bits_ago, streak, line) { return @align(:slipped) }
-  if bits_ago == code.word_bits and @swap_watch.weigh(evidence) { return @align(:slipped) }
+  should_move = if bits_ago == code.word_bits {
+    @should_swap(evidence, is_convincing)
+  } else {
+    is_convincing and @should_move_boundaries(bits_ago, streak, line)
+  }
+
+  if should_move { return @align(:slipped) }
   if @misses == misses_to_give_up {
     @countdown = none
     return :gave_up
@@ -89,16 +100,20 @@ pub fn Aligner.step(edit self, evidence: Evidence, line: DelayLine) -> Event {
   :nothing
 }
 
-// Whether there's reason to leave this alignment, whose last pair was ready that many bits ago, for
-// the one that this bit tests, which has that streak.
-fn Aligner.is_failing(self, bits_ago: Countdown, streak: u64, line: DelayLine) -> Bool {
-  if @misses == 0 { return false }
-
+// Weighs the latest swapped pair, and returns whether to swap the copies.
+fn Aligner.should_swap(edit self, swapped: Evidence, is_convincing: Bool) -> Bool {
   // Text that repeats seven symbols later also agrees with the copies swapped. A loss says nothing
   // for that, since it would leave the same words invalid. A real swap brings conflicts.
-  if bits_ago == code.word_bits {
-    return @misses >= misses_to_move and @conflicts >= misses_to_move
-  }
+  if is_convincing and @conflicts >= conflicts_to_swap { return true }
+
+  // In a table they come one at a time, and the sure readings between them clear that count.
+  @swap_watch.weigh(swapped)
+}
+
+// Whether to leave this alignment, whose last pair was ready that many bits ago, for a convincing
+// one with other word boundaries, which has that streak.
+fn Aligner.should_move_boundaries(self, bits_ago: Countdown, streak: u64, line: DelayLine) -> Bool {
+  if @misses == 0 { return false }
 
   // A run of one character can also agree with itself when it's read out of step.
   valid_words = line.valid_words(bits_ago % code.word_bits)
@@ -108,6 +123,13 @@ fn Aligner.is_failing(self, bits_ago: Countdown, streak: u64, line: DelayLine) -
   // next.
   streak == compelling_streak and valid_words < valid_words_to_resist and line.valid_words(0) == 5
 }
+
+// Whether a bit that arrives with that countdown tests the swapped copies. A pair is ready at a
+// countdown of 1, and this is one word before it.
+pub spec fn tests_swap(countdown: Int) -> Bool { countdown == 11 }
+
+// How many bits ago the receiver's last word ended, once a bit has arrived with that countdown.
+pub spec fn bits_past_boundary(countdown: Int) -> Int { (21 - countdown) % 10 }
 
 // Whether the last five words are all valid, but two aren't at boundaries that many bits earlier.
 pub spec fn is_outdone(line: DelayLine, offset: Int) -> Bool {

@@ -1,9 +1,14 @@
 // Runs for one symbol's time, in which only the alignment `at` gets anything but `:against`.
-// Returns each event, and its bit.
-fn Aligner.round(edit self, at: Int, evidence: Evidence) -> List<(Int, Event)> {
+// The line stays as it is. Returns each event, and its bit.
+fn Aligner.round(
+  edit self,
+  at: Int,
+  evidence: Evidence,
+  line: DelayLine = DelayLine.new(),
+) -> List<(Int, Event)> {
   var events = List<(Int, Event)>()
   for bit in 0..period {
-    event = @step(if bit == at { evidence } else { :against }, DelayLine.new())
+    event = @step(if bit == at { evidence } else { :against }, line)
     if event is not :nothing { events.push((bit, event)) }
   }
 
@@ -30,7 +35,7 @@ test "a lone copy keeps a streak, and a miss ends it" {
   expect aligner.round(4, :for_it) == [(4, :found)]
 }
 
-test "it moves to a better alignment only after two misses" {
+test "with no valid word in the line, it moves the word boundaries only after two misses" {
   var aligner = aligned_at(4)
   aligner.note(:lost)
   aligner.note(:shaky(:a))
@@ -39,6 +44,18 @@ test "it moves to a better alignment only after two misses" {
   aligner.note(:conflict)
   expect aligner.round(13, :for_it) == [(4, :pair_ready), (13, :slipped)]
   expect aligner.round(13, :for_it) == [(13, :pair_ready)]
+}
+
+test "one miss moves the word boundaries, if others have five valid words and seven agreements" {
+  var line = DelayLine.new()
+  for _ in 0..6 {
+    for place in reverse 0..10 { line.push((code.Symbol.a.word >> place) & 1 == 1) }
+  }
+
+  var aligner = aligned_at(4)
+  aligner.note(:lost)
+  for _ in 0..6 { expect aligner.round(5, :for_it, line) == [(4, :pair_ready)] }
+  expect aligner.round(5, :for_it, line) == [(4, :pair_ready), (5, :slipped)]
 }
 
 test "it swaps the copies only after two conflicts" {

@@ -2,7 +2,7 @@
 
 must not panic
 
-import ./aligner { Aligner, is_outdone }
+import ./aligner { Aligner, bits_past_boundary, is_outdone, tests_swap }
 import ./code { Symbol }
 import ./delay_line { DelayLine, Reading }
 import ./teleprinter { Stroke, Teleprinter, gap_mark }
@@ -37,19 +37,19 @@ pub fn Receiver.hear(edit self, bit: Bool) -> Stroke {
   claim if old @aligner.countdown is some(left) and old @aligner.misses < 2 {
     @is_in_step_with(old self)
       or result is :end
-      or (left == 11 and (old self).suspect_conflicts() >= 2)
-      or (old @aligner.misses == 1 and is_outdone(@line, (21 - left) % 10))
+      or (tests_swap(left) and (old self).suspect_conflicts() >= 2)
+      or (old @aligner.misses == 1 and is_outdone(@line, bits_past_boundary(left)))
   }
 
   // It always takes signs of a slip to move it: two conflicts to swap the copies, or invalid words
   // to move the word boundaries. It gives up only at 32 misses.
   claim if old @aligner.countdown is some(left) and not @is_in_step_with(old self) {
     match result {
-      :flagged('~') => if left == 11 {
+      :flagged('~') => if tests_swap(left) {
         old @aligner.conflicts >= 2 or (old self).suspect_conflicts() >= 2
       } else {
-        (old @aligner.misses >= 2 and @line.valid_words((21 - left) % 10) <= 1)
-          or (old @aligner.misses >= 1 and is_outdone(@line, (21 - left) % 10))
+        (old @aligner.misses >= 2 and @line.valid_words(bits_past_boundary(left)) <= 1)
+          or (old @aligner.misses >= 1 and is_outdone(@line, bits_past_boundary(left)))
       }
       :cut => old @aligner.misses == 32
       :end => true
