@@ -6,10 +6,7 @@ import random
 import /src/combiner
 import /src/link { Conditions, Link }
 import /src/log
-import /src/page { Page }
-import /src/receiver { Receiver }
-import /src/seal { Number }
-import /src/sender
+import /src/loopback { carried, received, signal_of }
 
 const readme: Str = embed "../README.md"
 
@@ -48,26 +45,6 @@ fn bulletin(edit rng: random.Rng) -> Text {
   ]
 
   lines.join("\n")
-}
-
-fn signal_of(text: Str, first_number: Number? = none) -> List<Bool> {
-  words = sender.compose(text, first_number).flat_map(symbols => sender.stagger(symbols))
-  List.filled_by(10 * words.size, at => (words[at / 10] >> (9 - at % 10)) & 1 == 1)
-}
-
-fn carried(bits: [Bool], edit link: Link) -> List<Bool> {
-  var heard = List<Bool>()
-  link.static(bit => heard.push(bit))
-  for sent in bits { link.carry(sent, bit => heard.push(bit)) }
-  link.static(bit => heard.push(bit))
-  heard
-}
-
-fn received(bits: [Bool]) -> Text {
-  var receiver = Receiver.new(), page = Page.new(), out = List<u8>()
-  for bit in bits { page.print(receiver.hear(bit), edit out) }
-  receiver.finish(stroke => page.print(stroke, edit out))
-  out.utf8_lossy()
 }
 
 // The pieces of text that are outside brackets.

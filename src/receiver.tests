@@ -2,6 +2,7 @@ import bytes
 import random
 import ./code { Word }
 import ./link { Conditions, Link }
+import ./loopback { bits_of, carried, received, signal_of }
 import ./page { Page }
 import ./sender
 
@@ -19,21 +20,6 @@ const routes: [Str] = [
 const first_text_symbol = 13
 
 fn symbols_of(text: Str) -> List<Symbol> { sender.compose(text).flat_map(bulletin => bulletin) }
-
-fn bits_of(words: [Word]) -> List<Bool> {
-  List.filled_by(10 * words.size, at => (words[at / 10] >> (9 - at % 10)) & 1 == 1)
-}
-
-fn signal_of(text: Str) -> List<Bool> {
-  sender.compose(text).flat_map(bulletin => bits_of(sender.stagger(bulletin)))
-}
-
-fn received(bits: [Bool]) -> Text {
-  var receiver = Receiver.new(), page = Page.new(), out = List<u8>()
-  for bit in bits { page.print(receiver.hear(bit), edit out) }
-  receiver.finish(stroke => page.print(stroke, edit out))
-  out.utf8_lossy()
-}
 
 // Sends the route, with other words in place of the two copies of its symbol number `at`.
 fn received_with(at: Int, first: Word, second: Word) -> Text {
@@ -614,11 +600,8 @@ test "a link with every kind of damage doesn't mislead, and most of the text is 
   conditions = Conditions { fade_every: 1000, fade_length: 30, flip_every: 1000, slip_every: 5000 }
   var unflagged = 0
   for seed in 0..300 {
-    var link = Link.new(conditions, seed), heard = List<Bool>()
-    link.static(bit => heard.push(bit))
-    for sent in signal_of(route) { link.carry(sent, bit => heard.push(bit)) }
-    link.static(bit => heard.push(bit))
-    printed = received(heard)
+    var link = Link.new(conditions, seed)
+    printed = received(carried(signal_of(route), edit link))
     expect is_honest(printed, route)
     unflagged += printed.split('[').map(part => (part.cut(']').1 else part).size).sum()
   }
