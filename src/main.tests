@@ -1,12 +1,29 @@
 // These tests run the real main on a simulated machine.
 import server/scenarios { CommandResult, run_command }
 
+const route = "HOLD AT 78N\n"
+const samples: Str = embed "../bulletins.txt"
+const quiet_link = "--fade-every 0 --flip-every 0 --slip-every 0"
+
 fn with_tool(scene: fn()) {
-  scenarios.run(main, autostart: false, files: [("route", "HOLD AT 78N\n")], scene)
+  scenarios.run(main, autostart: false, files: [("route", route)], scene)
 }
 
 fn refusal(message: Str) -> CommandResult {
   CommandResult { exit_code: 2, stderr: "icerx: {message}\n" }
+}
+
+fn sent_signal(text: Str, options: Str = "") -> Text {
+  run_command("send {options}", input: text).stdout
+}
+
+// The signal with no line ends, so that an index counts bits.
+fn sent_bits(text: Str) -> Text { sent_signal(text).replace("\n", "") }
+
+// What `send | link | receive` prints.
+fn log_of(text: Str, send_options: Str = "", link_options: Str = "") -> Text {
+  heard = run_command("link {link_options}", input: sent_signal(text, send_options)).stdout
+  run_command("receive", input: heard).stdout
 }
 
 test "send writes lines of bits, from a file or standard input" with scenarios {
@@ -36,7 +53,7 @@ test "send repeats the whole series, from one to nine times" with scenarios {
   with_tool(() => {
     times = each(1, 2, 9)
     expect run_command("send --repeat {times}", input: "A\n\nB")
-      == CommandResult { stdout: run_command("send", input: "A\n\nB").stdout.repeat(times) }
+      == CommandResult { stdout: sent_signal("A\n\nB").repeat(times) }
   })
 }
 
@@ -81,8 +98,7 @@ test "send drops the spaces that end a line, but only from text that it seals" w
     text = " STEER  042 \nHOLD   \n"
     expect run_command("send --number 41", input: text)
       == run_command("send", input: "#041-0360515595\n STEER  042\nHOLD\n#041-0360515595\n")
-    expect run_command("receive", input: run_command("send", input: text).stdout)
-      == CommandResult { stdout: "{text}\n" }
+    expect run_command("receive", input: sent_signal(text)) == CommandResult { stdout: "{text}\n" }
   })
 }
 
@@ -99,11 +115,9 @@ test "send refuses to number past 999, or to seal a seal, and sends nothing" wit
   })
 }
 
-fn sent_bits() -> Text { run_command("send route").stdout.replace("\n", "") }
-
 test "receive prints what was sent" with scenarios {
   with_tool(() => {
-    expect run_command("receive", input: run_command("send route").stdout)
+    expect run_command("receive", input: sent_signal(route))
       == CommandResult { stdout: "HOLD AT 78N\n\n" }
   })
 }
@@ -111,7 +125,7 @@ test "receive prints what was sent" with scenarios {
 test "receive exits with 1 if anything is in doubt, or nothing was heard" with scenarios {
   with_tool(() => {
     // The signal stops just after the first copy of the 7.
-    expect run_command("receive", input: sent_bits().first_bytes(25 * 20 + 10))
+    expect run_command("receive", input: sent_bits(route).first_bytes(25 * 20 + 10))
       == CommandResult { exit_code: 1, stdout: "HOLD AT[ 7~]\n\n" }
     expect run_command("receive", input: each("", "0101 1100"))
       == CommandResult { exit_code: 1, stderr: "icerx: no bulletin was heard\n" }
@@ -120,7 +134,7 @@ test "receive exits with 1 if anything is in doubt, or nothing was heard" with s
 
 // Sends `text`, and receives it with other words in some of its slots.
 fn receive_damaged(text: Str, damage: [(Int, Str)]) -> CommandResult {
-  var bits = run_command("send", input: text).stdout.replace("\n", "")
+  var bits = sent_bits(text)
   for (slot, word) in damage { bits = "{bits[..10 * slot]}{word}{bits[10 * slot + 10..]}" }
   run_command("receive", input: bits)
 }
@@ -165,15 +179,15 @@ test "a lone start and a lone end leave no mark" with scenarios {
 
 test "receive leaves a mark if the signal stops as a bulletin is being called" with scenarios {
   with_tool(() => {
-    expect run_command("receive", input: sent_bits() + sent_bits().first_bytes(250))
+    expect run_command("receive", input: sent_bits(route) + sent_bits(route).first_bytes(250))
       == CommandResult { exit_code: 1, stdout: "HOLD AT 78N\n\n[~]\n\n" }
   })
 }
 
 test "receive marks a late start and an early end" with scenarios {
   with_tool(() => {
-    sent = run_command("send", input: "HOLD AT 78-15.2N 015-30.5E\nTHEN STEER 042").stdout
-    expect run_command("receive", input: sent.replace("\n", "")[403..1215])
+    bits = sent_bits("HOLD AT 78-15.2N 015-30.5E\nTHEN STEER 042")
+    expect run_command("receive", input: bits[403..1215])
       == CommandResult { exit_code: 1, stdout: "[~] 78-15.2N 015-30.5E\nTHEN ST[EER~]\n\n" }
   })
 }
@@ -194,7 +208,7 @@ test "receive reads a file, and recovers from a dropped bit in a table" with sce
     78150 78180 78120 78190 78140
     """
   with_tool(() => {
-    bits = run_command("send", input: text).stdout.replace("\n", "")
+    bits = sent_bits(text)
     scenarios.write_file("signal", "{bits[..800]}{bits[801..]}\n")
     expect run_command("receive signal") == CommandResult { exit_code: 1, stdout: "{printed}\n\n" }
   })
@@ -202,10 +216,11 @@ test "receive reads a file, and recovers from a dropped bit in a table" with sce
 
 test "receive stops at a byte that isn't a bit, and prints what came before" with scenarios {
   with_tool(() => {
-    expect run_command("receive", input: sent_bits() + "2" + sent_bits()) == CommandResult {
-      ..refusal("byte 741 of the signal isn't 0, 1 or white space"),
-      stdout: "HOLD AT 78N\n\n",
-    }
+    expect run_command("receive", input: sent_bits(route) + "2" + sent_bits(route))
+      == CommandResult {
+        ..refusal("byte 741 of the signal isn't 0, 1 or white space"),
+        stdout: "HOLD AT 78N\n\n",
+      }
   })
 }
 
@@ -220,30 +235,30 @@ test "a bad byte is counted from the start, however many pieces the signal comes
 
 test "a quiet link only adds static at the ends" with scenarios {
   with_tool(() => {
-    heard = run_command("link --fade-every 0 --flip-every 0 --slip-every 0", input: sent_bits())
+    heard = run_command("link {quiet_link}", input: sent_bits(route))
     bits = heard.stdout.replace("\n", "")
-    expect heard.exit_code == 0 and bits.contains(sent_bits()) and bits.size > sent_bits().size
+    expect heard.exit_code == 0
+      and bits.contains(sent_bits(route))
+      and bits.size > sent_bits(route).size
     expect run_command("receive", input: heard.stdout)
       == CommandResult { stdout: "HOLD AT 78N\n\n" }
   })
 }
 
 const readme: Str = embed "../README.md"
-const samples: Str = embed "../bulletins.txt"
 
 test "the example in README.md is what it prints" with scenarios {
   with_tool(() => {
-    heard = run_command("link --seed 3", input: run_command("send", input: samples).stdout)
-    printed = run_command("receive", input: heard.stdout).stdout
+    printed = log_of(samples, link_options: "--seed 3")
     expect readme.contains(printed.lines()[..3].map(line => "    {line}\n").join(""))
   })
 }
 
 test "the seed chooses the damage" with scenarios {
   with_tool(() => {
-    heard = run_command("link --seed 5", input: sent_bits())
-    expect heard == run_command("link --seed 5", input: sent_bits())
-    expect heard != run_command("link --seed 6", input: sent_bits())
+    heard = run_command("link --seed 5", input: sent_bits(route))
+    expect heard == run_command("link --seed 5", input: sent_bits(route))
+    expect heard != run_command("link --seed 6", input: sent_bits(route))
   })
 }
 
@@ -262,7 +277,7 @@ test "a seed does the same damage in every build" with scenarios {
     """
   with_tool(() => {
     settings = "--seed 3 --fade-every 200 --fade-length 10 --flip-every 100 --slip-every 200"
-    expect run_command("link {settings}", input: run_command("send", input: "GO 042").stdout)
+    expect run_command("link {settings}", input: sent_signal("GO 042"))
       == CommandResult { stdout: "{damaged}\n" }
   })
 }
@@ -272,6 +287,16 @@ test "link refuses a negative mean, and a byte that isn't a bit" with scenarios 
     expect run_command("link --fade-every -1").exit_code == 2
     expect run_command("link route") == refusal("byte 1 of the signal isn't 0, 1 or white space")
   })
+}
+
+// What a terminal saves, if it pads each line out to a width and then ends it so.
+fn saved(printed: Str, width: Size, line_end: Str) -> Text {
+  printed.lines().map(line => line.pad_end(width) + line_end).join("")
+}
+
+// What a terminal saves, if it drops the spaces that end each line.
+fn trimmed(printed: Str) -> Text {
+  printed.lines().map(line => "{line.trim_end_chars(" ")}\n").join("")
 }
 
 // Both texts are given without their last two line ends. The log is tried as it is, and as a
@@ -586,16 +611,6 @@ test "combine counts padding and carriage returns in a refused byte's position" 
   })
 }
 
-// What a terminal saves, if it pads each line out to a width and then ends it so.
-fn saved(printed: Str, width: Size, line_end: Str) -> Text {
-  printed.lines().map(line => line.pad_end(width) + line_end).join("")
-}
-
-// What a terminal saves, if it drops the spaces that end each line.
-fn trimmed(printed: Str) -> Text {
-  printed.lines().map(line => "{line.trim_end_chars(" ")}\n").join("")
-}
-
 test "combine reads a perfect log that was saved from a terminal" with scenarios {
   heard = """
     #041-2726168342
@@ -661,9 +676,7 @@ test "combine exits with 1 if there's nothing to print" with scenarios {
 
 test "combine reads a file, and confirms what crossed a clean link" with scenarios {
   with_tool(() => {
-    sent = run_command("send route --number 7 --repeat 2").stdout
-    heard = run_command("link --fade-every 0 --flip-every 0 --slip-every 0", input: sent).stdout
-    scenarios.write_file("log", run_command("receive", input: heard).stdout)
+    scenarios.write_file("log", log_of("", "route --number 7 --repeat 2", quiet_link))
     expect run_command("combine log") == CommandResult { stdout: "confirmed 007\nHOLD AT 78N\n\n" }
   })
 }
@@ -681,9 +694,7 @@ test "every sealed bulletin that crosses a clean link is confirmed" (keys: List<
     with scenarios {
   with_tool(() => {
     text = keys.map(key => key.text).join("") + "x"
-    sent = run_command("send --number 1", input: text).stdout
-    quiet = "--fade-every 0 --flip-every 0 --slip-every 0 --seed={seed}"
-    heard = run_command("receive", input: run_command("link {quiet}", input: sent).stdout).stdout
+    heard = log_of(text, "--number 1", "{quiet_link} --seed={seed}")
     bulletins = text.upper_ascii().lines().split_where(line => line.is_blank())
     var expected = "", number = 0
     for lines in bulletins {
@@ -737,17 +748,14 @@ const both_confirmed: Text = "confirmed 041\n{samples.replace("\n\n", "\n\nconfi
 
 test "the pipeline in README.md confirms both sample bulletins" with scenarios {
   with_tool(() => {
-    sent = run_command("send --number 41 --repeat 3", input: samples).stdout
-    heard = run_command("receive", input: run_command("link", input: sent).stdout).stdout
+    heard = log_of(samples, "--number 41 --repeat 3")
     expect run_command("combine", input: heard) == CommandResult { stdout: both_confirmed }
   })
 }
 
-// What's printed of nine repeats of the sample bulletins, over a link with long fades.
-fn faded_log(seed: Int) -> Text {
-  sent = run_command("send --number 41 --repeat 9", input: samples).stdout
-  heard = run_command("link --fade-length 150 --seed={seed}", input: sent).stdout
-  run_command("receive", input: heard).stdout
+// What's printed of nine repeats, over a link with long fades.
+fn faded_log(text: Str, number: Int, seed: Int) -> Text {
+  log_of(text, "--number {number} --repeat 9", "--fade-length 150 --seed={seed}")
 }
 
 test "two logs that each confirm both bulletins still do when they're joined" with scenarios {
@@ -779,7 +787,8 @@ test "two logs that each confirm both bulletins still do when they're joined" wi
     [__~42-3668952073]
     """
   with_tool(() => {
-    (first, second) = (faded_log(20), faded_log(21))
+    first = faded_log(samples, number: 41, seed: 20)
+    second = faded_log(samples, number: 41, seed: 21)
     for heard in [first, second, second + first] {
       expect run_command("combine", input: heard).stdout.starts_with(both_confirmed)
     }
@@ -792,12 +801,10 @@ test "two logs that each confirm both bulletins still do when they're joined" wi
 test "however many faded broadcasts are joined, a long bulletin stays confirmed" with scenarios {
   with_tool(() => {
     text = samples.replace("\n\n", "\n") + "78110 78140 78120 78160 78130\nKEEP CLEAR OF THE BERG\n"
-    sent = run_command("send --number 1 --repeat 9", input: text).stdout
     first_seed = 8 * each(0..3)
     var joined = ""
     for seed in first_seed..first_seed + 8 {
-      heard = run_command("link --fade-length 150 --seed={seed}", input: sent).stdout
-      joined.add(run_command("receive", input: heard).stdout)
+      joined.add(faded_log(text, number: 1, seed))
       expect run_command("combine", input: joined).stdout.starts_with("confirmed 001\n{text}\n")
     }
   })
@@ -810,9 +817,7 @@ test "however each line of a noisy log is saved, combine's answer is the same" (
   seed: Int,
 ) with scenarios {
   with_tool(() => {
-    sent = run_command("send --number 1 --repeat 3", input: " AT  78N\nHOLD\n\nGO 042").stdout
-    heard =
-      run_command("receive", input: run_command("link --seed={seed}", input: sent).stdout).stdout
+    heard = log_of(" AT  78N\nHOLD\n\nGO 042", "--number 1 --repeat 3", "--seed={seed}")
     var padded = ""
     for index, line in heard.lines() {
       Ending { padding, has_return } = endings[index % endings.size]
