@@ -1,5 +1,5 @@
 import ./log
-import ./seal { Number }
+import ./seal { Number, Seal }
 
 pub fn sealed(number: Number, text: Str) -> Text {
   line = Seal.of(number, text).printed.utf8_lossy()
