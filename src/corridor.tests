@@ -12,7 +12,7 @@ test "with nothing in common, any cell can go anywhere" {
 
 test "the corridor follows what's in common, and widens over what's missing" {
   columns = noise(300, 1)
-  spans = corridor(columns[..100] + columns[200..], columns, :unique_stretches)
+  spans = corridor(columns[..100] + columns[200..], columns, :unique_phrases)
   expect spans[50] == Span { from: 44, to: 57 }
   expect spans[105].from <= 100 and spans[105].to >= 205
   expect spans[150] == Span { from: 244, to: 257 }

@@ -6,7 +6,7 @@ import ./piece { Cell }
 import ./seal { Seal }
 
 // How many pairs of a cell and a column may be compared, beyond a narrow corridor. It's enough for
-// two stretches of 5,000 characters with nothing in common, and takes about 100 MB.
+// two texts of 5,000 characters with nothing in common, and takes about 100 MB.
 const max_detour = 1 << 25
 
 // A cell for each row.
@@ -27,7 +27,7 @@ pub fn Lineup.fit(self, cells: [Cell], guide: Guide, caution: Caution) -> List<M
   ours = cells.map(cell => symbol_bit(cell))
   theirs = @columns.map(column => usual_symbol(column))
 
-  // If the corridor is too wide, more stretches may narrow it.
+  // If the corridor is too wide, more phrases may narrow it.
   for next in Guide.all[Int(guide)..] {
     spans = corridor(ours, theirs, next)
     if spans.sum(span => span.to - span.from) <= max_detour + 64 * cells.size {

@@ -9,7 +9,7 @@ fn drawn(copies: [Str]) -> List<Text> {
   var lineup = Lineup.new(Seal.at(seal_line, 0) else panic("it's a seal"))
   for printed in copies {
     cells = piece.cut(log.read(printed.replace("$", seal_line).replace("|", "\n"))[0])[0].cells
-    lineup.add(cells, lineup.fit(cells, :unique_stretches, :usual) else panic("it's short"))
+    lineup.add(cells, lineup.fit(cells, :unique_phrases, :usual) else panic("it's short"))
   }
 
   columns = lineup.text_columns()

@@ -120,6 +120,8 @@ pub fn Printout.new(take printed: List<u8>, take padding: List<Size>) -> Printou
   Printout { printed, text, flags, padding, sightings }
 }
 
+// A `]` that closes nothing is read as `[]`. Like any bracket, it's no part of the text, so the
+// copy can still confirm a bulletin.
 fn flags_of(printed: [u8]) -> List<Flag> {
   var flags = List<Flag>(), flag = Flag.plain
   for byte in printed {
@@ -146,7 +148,9 @@ pub fn Printout.sealed_text(self, index: Size) -> [u8]? {
   @text[opening.at + seal_size..closing.at].strip_prefix("\n")
 }
 
-// What's left when it's cut at each bracketed part and each line end, less the spaces at the cuts.
+// The stretches are what's left when it's cut at each bracketed part and each line end, less the
+// spaces at the cuts. Unlike `flags_of`, this keeps a `]` that closes nothing. No bulletin has such
+// a stretch, so the crew is shown the copy.
 pub fn Printout.unflagged_stretches(self) -> List<[u8]> {
   var stretches = List<[u8]>()
   for line in @printed.split('\n') {

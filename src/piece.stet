@@ -25,7 +25,7 @@ pub fn Cell.passes_over(self) -> Bool { @sound is :nothing and @after is not :ga
 // What a copy has at a place that falls between this cell and its next.
 pub fn Cell.filler(self) -> Cell { Cell { sound: :nothing, after: @after } }
 
-// A stretch of a printout, which takes in the seal at each end if it has one.
+// A part of a printout, which takes in the seal at each end if it has one.
 pub data Piece { cells: List<Cell>, seals: List<Seal> }
 
 pub fn cut(printout: Printout) -> List<Piece> {

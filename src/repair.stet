@@ -37,7 +37,7 @@ data Attempt {
   from: Size = 0,
   to: Size,
   is_reversed: Bool = false,
-  guide: Guide = :unique_stretches,
+  guide: Guide = :unique_phrases,
   caution: Caution = :usual,
   tries: Size = max_tries,
 }
@@ -75,7 +75,7 @@ fn plan(count: Size, is_short: Bool) -> List<Attempt> {
   if count > batch_size { return batches(count) + [together] }
   if not (2 <= count <= few_pieces) { return [together] }
 
-  other = if is_short { Attempt { ..together, guide: :no_stretch } } else { together }
+  other = if is_short { Attempt { ..together, guide: :no_phrase } } else { together }
   [together, Attempt { ..other, caution: :wary }, Attempt { ..other, is_reversed: true }]
 }
 

@@ -49,7 +49,7 @@ pub fn Seal.matches(self, text: [u8]) -> Bool {
   Int(crc.crc32(crc.crc32(0, @printed[1..4]), text)) == @check()
 }
 
-// The ticket's words: the check is the CRC-32 of the number's three digits followed by the text.
+// The check is the CRC-32 of the number's three digits followed by the text.
 pub spec fn is_check_of(printed: [u8], text: [u8]) -> Bool {
   printed.size == 15 and value_of_digits(printed[5..], 10) == crc.crc32_of(0, printed[1..4] + text)
 }

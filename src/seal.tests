@@ -1,4 +1,4 @@
-// These checks are from the ticket, and agree with zlib's.
+// These checks agree with zlib's CRC-32.
 test "a seal has the number and the CRC-32, padded with zeros" {
   expect Seal.of(41, "STEER 042\n").printed == "#041-2726168342".bytes
   expect Seal.of(44, "ICE CLOSING\n").printed == "#044-0272433896".bytes

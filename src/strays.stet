@@ -1,17 +1,17 @@
 // Works out whose copy a piece may be when its seals are damaged or missing.
 
-import ./corridor { stretches }
+import ./corridor { phrases }
 import ./matching { symbol_bit }
 import ./piece { Cell, Piece }
 import ./seal { Seal }
 
-// Bulletins are told apart by stretches of this many symbols.
+// Bulletins are told apart by phrases of this many symbols.
 const clue_size = 6
 
-// A stretch that's in more bulletins than this is a stock phrase, and is no clue.
+// A phrase that's in more bulletins than this is a stock phrase, and is no clue.
 const max_owners = 8
 
-// For each stretch, the seals of the pieces that have it, by their place in `seals`.
+// For each phrase, the seals of the pieces that have it, by their place in `seals`.
 pub type Clues { seals: List<Seal>, owners: Map<u64, List<Size>> }
 
 pub fn Clues.new(pieces: [Piece], by_seal: Map<Seal, List<Size>>) -> Clues {
@@ -29,8 +29,8 @@ pub fn Clues.new(pieces: [Piece], by_seal: Map<Seal, List<Size>>) -> Clues {
 }
 
 fn Clues.note(edit self, symbols: [u32], owner: Size) {
-  for (stretch, _) in stretches(symbols, clue_size) {
-    edit owners = @owners.get_or_insert(stretch, [])
+  for (phrase, _) in phrases(symbols, clue_size) {
+    edit owners = @owners.get_or_insert(phrase, [])
     if owners.size <= max_owners and owners.last() != owner { owners.push(owner) }
   }
 }
@@ -42,8 +42,8 @@ fn symbols_of(piece: Piece) -> List<u32> { piece.cells.map(cell => symbol_bit(ce
 // misheard.
 pub fn Clues.likely_seals(self, piece: Piece) -> List<(Seal, Int)> {
   var scores = Map<Size, Int>()
-  for (stretch, _) in stretches(symbols_of(piece), clue_size) {
-    owners = @owners.get(stretch) else continue
+  for (phrase, _) in phrases(symbols_of(piece), clue_size) {
+    owners = @owners.get(phrase) else continue
     if owners.size > max_owners { continue }
     for owner in owners { scores.get_or_insert(owner, 0) += 1000 / owners.size }
   }

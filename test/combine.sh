@@ -47,7 +47,7 @@ cmp expected printed
 
 hear 3
 confirm
-test "$count" -ge 990  # The owner asks for 95%, and README.md says 99%.
+test "$count" -ge 990  # README.md's table gives 99.9% for three copies.
 
 hear 9
 confirm
