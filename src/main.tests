@@ -48,10 +48,13 @@ test "a bad byte is counted from the start, however many pieces the signal comes
   })
 }
 
-test "the example in README.md is what it prints" with scenarios {
+test "bulletins with no seals cross the link too, with their doubts marked" with scenarios {
   with_tool(() => {
-    printed = log_of(samples, link_options: "--seed 3")
-    expect readme.contains(printed.lines()[..3].map(line => "    {line}\n").join(""))
+    expect log_of(samples, link_options: "--seed 3").lines()[..3] == [
+      "ICE ROUTE BULLETIN 41 FOR POLAR TERN",
+      "PROCEED TO 78-15.2N 015-30.5E, THEN STEER 042",
+      "LEAD OPEN [?ROM 78-40.0]N 016-05.0E TO 79-[02.__~/] 017-11.0E",
+    ]
   })
 }
 
@@ -98,10 +101,14 @@ test "every sealed bulletin that crosses a clean link is confirmed" (keys: List<
 
 const both_confirmed: Text = "confirmed 041\n{samples.replace("\n\n", "\n\nconfirmed 042\n")}\n"
 
-test "the pipeline in README.md confirms both sample bulletins" with scenarios {
+test "the pipeline in README.md prints what's shown, and confirms both bulletins" with scenarios {
   with_tool(() => {
     heard = log_of(samples, "--number 41 --repeat 3")
     expect run_command("combine", input: heard) == CommandResult { stdout: both_confirmed }
+    for output in [heard, both_confirmed] {
+      first = output.cut_text("\n\n").0
+      expect readme.contains(first.lines().map(line => "    {line}\n").join(""))
+    }
   })
 }
 
