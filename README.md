@@ -58,9 +58,10 @@ Some damage passes for a good signal, and isn't marked:
   nothing says that a new bulletin began in it.
 
 In prose, a slip or a late start costs a few characters. In a table of five-character groups that are
-nearly alike, the damage can last until the fifth whole group. Where groups repeat exactly, the
-receiver may recover only after two later characters differ. Each prints as `?`, and a group may be
-missing at the `~` that follows. After a slip, a run of one character can print as another, flagged.
+nearly alike, a clean signal prints as sent again from the fifth whole group. But where groups repeat
+exactly, the receiver may recover only after two later characters differ. Each prints as `?`, and a
+group may be missing at the `~` that follows. After a slip in a run of one character, the rest of the
+run can print as another character, flagged.
 
 ## Reading the entries
 | Entry | What `combine` prints there |
@@ -97,7 +98,7 @@ to be sealed holds something shaped like a seal.
 `combine` exits with 0 if it confirmed something and printed no other entry, and otherwise with 1.
 Its log may be saved from a terminal: it ignores a carriage return before a line feed, and *padding*,
 which is the spaces that end a line. If the log has a tab, or any other character that `receive`
-never prints, it only reports that byte's position.
+never prints, it only reports that byte's position in the log as it was saved.
 
 **An older `send` sealed the spaces at a line's end,** and they look just like padding. `combine`
 prints such a bulletin with its spaces, and finds it in an unpadded log by a second search, which
@@ -155,7 +156,7 @@ These hold for the steps of `combine`:
   found is in a confirmed bulletin or its seal. One in which no seal was found is left out only if
   it has nothing but marks and white space.
 - The only characters on offer for a place are those that a copy has there, in either shift.
-- The plan for a search allows at most 12,288 texts.
+- The plan for a search allows at most 12,288 texts. It isn't proved that the search follows it.
 
 ## What's only tested
 The proofs know nothing of what was sent, and don't cover every step. So only tests show these:
@@ -169,7 +170,7 @@ The proofs know nothing of what was sent, and don't cover every step. So only te
   however its log is padded or trimmed.
 - `combine` ignores all padding, and finds every copy, seal and stretch, and the spaces that were
   sealed. It compares a copy only with its own bulletins, and leaves it out if it adds nothing.
-- A search keeps to its plan, and makes up no character.
+- A search lines each character up at its own place, and makes none up.
 - The entries, the numbers under `not confirmed` and the other exit codes are right.
 
 ## Measurements
